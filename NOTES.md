@@ -1,0 +1,14 @@
+# Notes
+
+## Open questions
+- **Which way does a tie go?** SPEC.md doesn't say. `:nearest` takes the higher rung, for negative numbers too, and `:nearest_ties_low` takes the lower.
+- **How far does an unbounded ladder go?** Rungs are Decimals of the user's choice, so it stops at the last rung that the type can hold. A pattern at each power of ten needs a lower bound, since the type's places run out.
+
+## Rules that always hold
+1. A ladder has exactly the rungs that I described, and every value sits exactly on one of them.
+2. Stepping up and back returns me to where I started, even across a band boundary.
+3. The distance between two values is exactly the number of steps from one to the other, and no step skips a rung.
+4. Snapping gives me the nearest rung in the direction that I asked for.
+5. Snapping never reverses the order of two inputs.
+6. Nothing is lost by a snap: the rung and the remainder add up to exactly my number, sum or product.
+7. A merged ladder has every rung of both and no others, and a ladder of shared rungs has just those on both.
