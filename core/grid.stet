@@ -1,0 +1,137 @@
+// A grid is a ladder without its decimal point: a set of Ints, kept as runs in rising order. All
+// that a ladder does is built on count_below and at, which go between values and indexes.
+
+import ./run { Count, Edge, Run }
+
+pub type Grid {
+  pub readonly runs: List<Run> = [],
+  // Item i is the number of rungs in runs[..i].
+  totals: List<Count> = [0],
+}
+  claim @totals.size == @runs.size + 1 and @totals[0] == 0
+  claim every i in 0..@runs.size { @totals[i + 1] == @totals[i] + @runs[i].rank(@runs[i].end) }
+  claim every i in 0..@runs.size {
+    every j in 0..i { @runs[j].end <= @runs[i].start }
+  }
+
+pub const lowest: Edge = Int.min_value()
+
+pub spec fn Grid.is_rung(self, value: Int) -> Bool {
+  any run in @runs { run.has(value) }
+}
+
+// How many rungs are below the limit, by counting them one at a time.
+pub spec fn Grid.rank(self, limit: Int) -> Int {
+  decreases max(limit - lowest, 0)
+  claim 0 <= result <= max(limit - lowest, 0)
+
+  if limit <= lowest { return 0 }
+  @rank(limit - 1) + if @is_rung(limit - 1) { 1 } else { 0 }
+}
+
+pub spec fn Grid.end(self) -> Int { @runs.last()?.end else lowest }
+
+pub fn Grid.empty() -> Grid { Grid {} }
+
+pub fn Grid.of(values: [Int]) -> Grid {
+  claim every value: Int { result.is_rung(value) == values.has(value) }
+
+  var grid = Grid.empty(), rungs = values.sorted()
+  rungs.dedup()
+  if rungs.is_empty() { return grid }
+
+  start: Edge = rungs[0]
+  end: Edge = i128(rungs[rungs.size - 1]) + 1
+  run = Run.new(start, end, end - start, rungs)
+  prove every value: Int { run.has(value) == run.cycle.has(value) }
+  grid.push(run)
+  grid
+}
+
+// Adds a run above all the others.
+pub fn Grid.push(edit self, take run: Run) {
+  proved require @end() <= run.start
+  claim @end() == run.end
+  claim every value: Int {
+    @is_rung(value) == ((old self).is_rung(value) or run.has(value))
+  }
+
+  @totals.push(@size() + run.count_below(run.end))
+  @runs.push(run)
+}
+
+pub fn Grid.size(self) -> Count {
+  claim result == @rank(@end())
+
+  proof rank_by_runs(self, @runs.size, @end())
+  @totals[@runs.size]
+}
+
+pub fn Grid.count_below(self, limit: Edge) -> Count {
+  claim result == @rank(limit) and result <= @size()
+
+  started = @runs.partition_point(run => run.start < limit)
+  proof rank_by_runs(self, started, limit)
+  proof rank_is_at_most_size(self, limit)
+  if started == 0 { return 0 }
+
+  run = @runs[started - 1]
+  @totals[started - 1] + run.count_below(min(limit, run.end))
+}
+
+pub fn Grid.at(self, index: Count) -> Int {
+  require index < @size()
+  claim @is_rung(result) and @rank(result) == index
+
+  at = @totals.partition_point(total => total <= index) - 1
+  rung = @runs[at].at(index - @totals[at])
+  proof rank_by_runs(self, at + 1, rung)
+  rung
+}
+
+pub fn Grid.has(self, value: Int) -> Bool {
+  claim result == @is_rung(value)
+
+  @count_below(i128(value) + 1) > @count_below(value)
+}
+
+// A higher limit has every rung below it that a lower one has.
+pub proof fn rank_grows(grid: Grid, low: Int, high: Int) {
+  decreases max(high - low, 0)
+  claim if low <= high { grid.rank(low) <= grid.rank(high) }
+  claim if low < high and grid.is_rung(low) { grid.rank(low) < grid.rank(high) }
+
+  if low < high { rank_grows(grid, low, high - 1) }
+}
+
+pub proof fn rank_is_at_most_size(grid: Grid, limit: Int) {
+  claim grid.rank(limit) <= grid.rank(grid.end())
+
+  rank_grows(grid, limit, grid.end())
+  if limit > grid.end() {
+    rank_by_runs(grid, grid.runs.size, limit)
+    rank_by_runs(grid, grid.runs.size, grid.end())
+  }
+}
+
+// The rungs below a limit are those of the runs that have started, of which only the last can reach
+// past it.
+proof fn rank_by_runs(grid: Grid, started: Int, limit: Int) {
+  require 0 <= started <= grid.runs.size
+  require started == 0 or grid.runs[started - 1].start <= limit
+  require started == grid.runs.size or limit <= grid.runs[started].start
+  decreases (started, max(limit - lowest, 0))
+  claim grid.rank(limit)
+    == if started == 0 {
+      0
+    } else {
+      grid.totals[started - 1] + grid.runs[started - 1].rank(min(limit, grid.runs[started - 1].end))
+    }
+
+  if started > 0 and limit == grid.runs[started - 1].start {
+    rank_by_runs(grid, started - 1, limit)
+  } else if limit > lowest {
+    prove grid.is_rung(limit - 1) == (started > 0 and grid.runs[started - 1].has(limit - 1))
+    rank_by_runs(grid, started, limit - 1)
+  }
+}
