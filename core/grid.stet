@@ -67,6 +67,22 @@ pub fn Grid.size(self) -> Count {
   @totals[@runs.size]
 }
 
+pub fn Grid.is_empty(self) -> Bool {
+  claim if result {
+    every value: Int { not @is_rung(value) }
+  } else {
+    @is_rung(@at(0))
+  }
+
+  prove every value: Int {
+    if @is_rung(value) { @size() > 0 }
+  } by {
+    rank_is_at_most_size(self, value + 1)
+  }
+
+  @size() == 0
+}
+
 pub fn Grid.count_below(self, limit: Edge) -> Count {
   claim result == @rank(limit) and result <= @size()
 

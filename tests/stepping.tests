@@ -1,0 +1,41 @@
+import ladder { Ladder, NotOnLadder }
+import ./helpers { Price, rung, values }
+
+fn sizes() -> Ladder<Price> { Ladder<Price>.from_list([2.5, -1, 0.25, 10, 2.5]) }
+
+test "a list is put in order, without its repeats" {
+  expect values(sizes()) == [-1, 0.25, 2.5, 10]
+  expect "{sizes().bottom()} to {sizes().top()}" == "-1.00 to 10.00"
+  expect Ladder<Price>.from_list([]) fails :no_rungs
+}
+
+test "a value between rungs can't be made" {
+  expect sizes().rung(2.49) is none and not sizes().has(2.49)
+}
+
+test "a step past either end gives none" {
+  expect sizes().top().up() is none and sizes().bottom().down() is none
+
+  far = each(i128.min_value(), i128.max_value())
+  expect sizes().top().up(far) is none and sizes().top().down(far) is none
+}
+
+test "a distance to another ladder's value is counted on the first ladder" {
+  coarse = Ladder<Price>.from_list([-1, 7, 10])
+  expect sizes().bottom().distance_to(coarse.top()) == 3
+  expect coarse.top().distance_to(sizes().bottom()) == -2
+  expect sizes().bottom().distance_to(rung(coarse, 7)) fails NotOnLadder {}
+}
+
+test "steps and distances follow a sorted list" (first: Price, rest: List<Price>) {
+  listed = rest + [first]
+  steps = Ladder<Price>.from_list(listed)
+  expected = Set.of(listed).keys().sorted()
+  for i, from in expected {
+    for j, to in expected {
+      start = rung(steps, from)
+      expect start.distance_to(rung(steps, to)) == j - i
+      expect start.up(j - i)?.value == to and start.down(i - j)?.value == to
+    }
+  }
+}
