@@ -8,6 +8,7 @@ pub module
 must only panic explicitly
 
 import ./core/grid { Grid }
+import ./core/run { Edge }
 
 // A ladder never changes, and its copies share their memory.
 pub type Ladder<D: Decimal> { grid: Frozen<Grid> } where grid.size() > 0
@@ -21,13 +22,65 @@ pub type Rung<D: Decimal> {
 } where index >= 0
   claim @ladder.is_rung(@value.units) and @index == @ladder.rank(@value.units)
 
-// Why a ladder couldn't be built.
-pub type BuildError = no_rungs
+// Evenly spaced rungs, including both ends. With no `to`, they go on as far as D does.
+pub data Band<D: Decimal> { from: D, to: D? = none, step: D }
+
+// Why a ladder couldn't be built. Each number is the position in the list of the item at fault.
+pub type BuildError =
+  | no_rungs
+  | step_not_positive(Int)
+  | backward_band(Int)
+  | uneven_band(Int)
+  | overlapping_band(Int)
 
 // A distance was asked for to a value that isn't on the ladder.
 pub data NotOnLadder {}
 
 // Building a ladder
+
+// The bands go from low to high. Each may start on the last rung of the one before, or above it.
+pub fn Ladder.from_bands(bands: [Band<D>]) -> Ladder<D> fails BuildError {
+  claim succeeds == (bands.size > 0 and every at in 0..bands.size { is_sound(bands, at) })
+  claim if succeeds {
+    every units: Int {
+      result.is_rung(units) == any band in bands { band.is_rung(units) }
+    }
+  }
+
+  var built = Grid.empty()
+  for at, band in bands {
+    invariant every earlier in 0..at { is_sound(bands, earlier) }
+    invariant built.end() <= if at == 0 { grid.lowest } else { bands[at - 1].end() }
+    invariant at == 0 or built.is_rung(bands[0].from.units)
+    invariant every units: Int {
+      built.is_rung(units) == any earlier in 0..at { bands[earlier].is_rung(units) }
+    }
+
+    band.check(at)
+    if at > 0 and not band.can_follow(bands[at - 1]) { fail :overlapping_band(at) }
+    built.push_band(band.from.units, band.end(), band.step.units)
+  }
+
+  Ladder<D>.of_grid(built) else fail :no_rungs
+}
+
+fn Band.check(self, at: Int) fails BuildError {
+  claim if succeeds { @step.units > 0 }
+
+  if @step.units <= 0 { fail :step_not_positive(at) }
+  to = @to else return
+  if to.units < @from.units { fail :backward_band(at) }
+
+  // A table that says "2.01 to 3, by 0.02" means 2.02, 2.04 and so on, and taking it at its word
+  // would make every rung wrong.
+  if (i128(to.units) - @from.units) % @step.units != 0 { fail :uneven_band(at) }
+}
+
+fn Band.can_follow(self, previous: Band<D>) -> Bool {
+  previous.to is some(to) and to.units <= @from.units
+}
+
+fn Band.end(self) -> Edge { i128(@to?.units else Int.max_value()) + 1 }
 
 // The values may be in any order, and may repeat.
 pub fn Ladder.from_list(values: [D]) -> Ladder<D> fails BuildError {
@@ -106,6 +159,10 @@ pub BuildError is Shown {
   fn text(self) -> LogLine {
     match self {
       :no_rungs => "a ladder needs at least one rung"
+      :step_not_positive(at) => "the band at index {at} needs a step that's more than 0"
+      :backward_band(at) => "the band at index {at} ends below its start"
+      :uneven_band(at) => "the band at index {at} doesn't end on one of its steps"
+      :overlapping_band(at) => "the band at index {at} starts before the previous one ends"
     }
   }
 }
@@ -120,6 +177,19 @@ pub spec fn Ladder.is_rung(self, units: Int) -> Bool { @grid.is_rung(units) }
 
 // How many rungs are below a number.
 pub spec fn Ladder.rank(self, units: Int) -> Int { @grid.rank(units) }
+
+pub spec fn Band.is_rung(self, units: Int) -> Bool {
+  @step.units > 0
+    and @from.units <= units <= (@to?.units else Int.max_value())
+    and (units - @from.units) % @step.units == 0
+}
+
+// Whether a band's ends are its own rungs, and it starts no lower than the previous band ends.
+pub spec fn is_sound<D: Decimal>(bands: [Band<D>], at: Int) -> Bool {
+  bands.get(at) is some(band)
+    and band.is_rung((band.to else band.from).units)
+    and (at == 0 or (bands[at - 1].to is some(to) and to.units <= band.from.units))
+}
 
 internal proof fn ranks_follow_values<D: Decimal>(ladder: Ladder<D>) {
   claim every low: Int {

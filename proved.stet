@@ -1,13 +1,14 @@
 // The rules that compare several calls, stated with only what a user of the package can see.
 // Generic code is proved for the types that it's given, which here have two decimal places.
 
-import ./ladder { Ladder, Rung }
+import ./ladder { Band, Ladder, Rung }
 
 pub type Price = Decimal(2)
 
 // A generic function's own claims are only proved if some code calls it, which is all this is for.
 pub fn call_everything(steps: Ladder<Price>, rung: Rung<Price>, price: Price) {
   _ = Ladder<Price>.from_list([price])
+  _ = Ladder<Price>.from_bands([Band { from: price, step: price }])
   _ = (steps.rung(price), steps.bottom(), steps.top())
   _ = (rung.up(), rung.down(), rung.distance_to(rung))
 }

@@ -29,7 +29,8 @@ pub spec fn Grid.rank(self, limit: Int) -> Int {
   @rank(limit - 1) + if @is_rung(limit - 1) { 1 } else { 0 }
 }
 
-pub spec fn Grid.end(self) -> Int { @runs.last()?.end else lowest }
+// Every rung is below this.
+pub fn Grid.end(self) -> Edge { @runs.last()?.end else lowest }
 
 pub fn Grid.empty() -> Grid { Grid {} }
 
@@ -58,6 +59,27 @@ pub fn Grid.push(edit self, take run: Run) {
 
   @totals.push(@size() + run.count_below(run.end))
   @runs.push(run)
+}
+
+// Adds the rungs in first..end that are whole steps above the first, which may be the top rung now.
+pub fn Grid.push_band(edit self, first: Int, end: Edge, step: Int) {
+  require step > 0
+  proved require first < end and (@end() <= first or (@end() == first + 1 and @is_rung(first)))
+  claim @end() <= end
+  claim every value: Int {
+    @is_rung(value)
+      == ((old self).is_rung(value) or (first <= value < end and (value - first) % step == 0))
+  }
+
+  start: i128 = if first < @end() { first + step } else { first }
+  if start >= end { return }
+
+  run = Run.new(start, end, step, [Int(start)])
+  prove every value: Int {
+    if value >= start { (value - start) % step == (value - first) % step }
+  }
+
+  @push(run)
 }
 
 pub fn Grid.size(self) -> Count {

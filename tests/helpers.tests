@@ -1,4 +1,4 @@
-import ladder { Ladder, Rung }
+import ladder { Band, Ladder, Rung }
 
 pub type Price = Decimal(2)
 pub type Whole = Decimal(0)
@@ -12,4 +12,20 @@ pub fn values<D: Decimal>(steps: Ladder<D>) -> List<D> {
     Int(steps.size()),
     index => steps.rung_at(index)?.value else panic("it's in range"),
   )
+}
+
+// The 350 odds that a betting exchange allows.
+pub fn odds() -> Ladder<Price> {
+  Ladder<Price>.from_bands([
+    Band { from: 1.01, to: 2, step: 0.01 },
+    Band { from: 2, to: 3, step: 0.02 },
+    Band { from: 3, to: 4, step: 0.05 },
+    Band { from: 4, to: 6, step: 0.1 },
+    Band { from: 6, to: 10, step: 0.2 },
+    Band { from: 10, to: 20, step: 0.5 },
+    Band { from: 20, to: 30, step: 1 },
+    Band { from: 30, to: 50, step: 2 },
+    Band { from: 50, to: 100, step: 5 },
+    Band { from: 100, to: 1000, step: 10 },
+  ])
 }
