@@ -7,6 +7,7 @@ pub module
 
 must only panic explicitly
 
+import ./core/decades
 import ./core/grid { Grid }
 import ./core/run { Edge }
 
@@ -32,6 +33,9 @@ pub type BuildError =
   | backward_band(Int)
   | uneven_band(Int)
   | overlapping_band(Int)
+  | start_not_positive
+  | pattern_not_positive(Int)
+  | too_many_places(Int)
 
 // A distance was asked for to a value that isn't on the ladder.
 pub data NotOnLadder {}
@@ -90,6 +94,35 @@ pub fn Ladder.from_list(values: [D]) -> Ladder<D> fails BuildError {
   }
 
   Ladder<D>.of_grid(Grid.of(values.map(value => value.units))) else fail :no_rungs
+}
+
+// Each number in the pattern is multiplied and divided by every power of ten, so [1, 2, 5] and
+// [10, 20, 50] make the same ladder. It has those in from..=to, which needn't be rungs themselves.
+// With no `to`, it goes on as far as D does.
+pub fn Ladder.from_decades(pattern: [D], from: D, to: D? = none) -> Ladder<D> fails BuildError {
+  claim if succeeds {
+    every units: Int {
+      result.is_rung(units) == (is_within(units, from, to) and is_repeat(units, pattern))
+    }
+  }
+
+  if from.units <= 0 { fail :start_not_positive }
+
+  var rungs = List<Int>()
+  for at, number in pattern {
+    invariant every units: Int {
+      rungs.has(units) == (is_within(units, from, to) and is_repeat(units, pattern[..at]))
+    }
+
+    if number.units <= 0 { fail :pattern_not_positive(at) }
+
+    // Rounding such a rung, or leaving it out, would make a different ladder without saying so.
+    repeats = decades.repeats(number.units, from.units, to?.units else Int.max_value())
+      else fail :too_many_places(at)
+    rungs.extend(repeats)
+  }
+
+  Ladder<D>.of_grid(Grid.of(rungs)) else fail :no_rungs
 }
 
 fn Ladder.of_grid(take grid: Grid) -> Ladder<D>? {
@@ -163,6 +196,9 @@ pub BuildError is Shown {
       :backward_band(at) => "the band at index {at} ends below its start"
       :uneven_band(at) => "the band at index {at} doesn't end on one of its steps"
       :overlapping_band(at) => "the band at index {at} starts before the previous one ends"
+      :start_not_positive => "a ladder of decades has to start above 0"
+      :pattern_not_positive(at) => "the pattern's number at index {at} has to be more than 0"
+      :too_many_places(at) => "a repeat of the number at index {at} has too many decimal places"
     }
   }
 }
@@ -179,9 +215,18 @@ pub spec fn Ladder.is_rung(self, units: Int) -> Bool { @grid.is_rung(units) }
 pub spec fn Ladder.rank(self, units: Int) -> Int { @grid.rank(units) }
 
 pub spec fn Band.is_rung(self, units: Int) -> Bool {
-  @step.units > 0
-    and @from.units <= units <= (@to?.units else Int.max_value())
-    and (units - @from.units) % @step.units == 0
+  @step.units > 0 and is_within(units, @from, @to) and (units - @from.units) % @step.units == 0
+}
+
+pub spec fn is_within<D: Decimal>(units: Int, from: D, to: D?) -> Bool {
+  from.units <= units and if to is some(last) { units <= last.units } else { true }
+}
+
+// Whether a number differs from one of the pattern's by a power of ten.
+pub spec fn is_repeat<D: Decimal>(units: Int, pattern: [D]) -> Bool {
+  any number in pattern {
+    decades.significant(number.units) == decades.significant(units)
+  }
 }
 
 // Whether a band's ends are its own rungs, and it starts no lower than the previous band ends.

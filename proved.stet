@@ -8,6 +8,7 @@ pub type Price = Decimal(2)
 // A generic function's own claims are only proved if some code calls it, which is all this is for.
 pub fn call_everything(steps: Ladder<Price>, rung: Rung<Price>, price: Price) {
   _ = Ladder<Price>.from_list([price])
+  _ = Ladder<Price>.from_decades([price], price)
   _ = Ladder<Price>.from_bands([Band { from: price, step: price }])
   _ = (steps.rung(price), steps.bottom(), steps.top())
   _ = (rung.up(), rung.down(), rung.distance_to(rung))
