@@ -10,6 +10,7 @@ must only panic explicitly
 import ./core/decades
 import ./core/grid { Grid }
 import ./core/run { Edge }
+import ./core/snapping { Target }
 
 // A ladder never changes, and its copies share their memory.
 pub type Ladder<D: Decimal> { grid: Frozen<Grid> } where grid.size() > 0
@@ -26,6 +27,16 @@ pub type Rung<D: Decimal> {
 // Evenly spaced rungs, including both ends. With no `to`, they go on as far as D does.
 pub data Band<D: Decimal> { from: D, to: D? = none, step: D }
 
+// Where to look for a rung. A number that's already on one always stays there.
+// - floor: the highest rung that's at or below the number
+// - ceiling: the lowest rung that's at or above it
+// - nearest: the closest rung, or the higher of two that are equally close
+// - nearest_ties_low: the closest rung, or the lower of two that are equally close
+pub type Direction = snapping.Direction
+
+// The rung's value plus the remainder is exactly the number that was snapped.
+pub data Snapped<D: Decimal> { rung: Rung<D>, remainder: D }
+
 // Why a ladder couldn't be built. Each number is the position in the list of the item at fault.
 pub type BuildError =
   | no_rungs
@@ -36,6 +47,9 @@ pub type BuildError =
   | start_not_positive
   | pattern_not_positive(Int)
   | too_many_places(Int)
+
+// Why a number couldn't be snapped. :overflow means that it, or its remainder, is out of D's range.
+pub type SnapError = no_rung_below | no_rung_above | overflow
 
 // A distance was asked for to a value that isn't on the ladder.
 pub data NotOnLadder {}
@@ -182,6 +196,36 @@ pub fn Rung.distance_to(self, other: Rung<D>) -> i128 fails NotOnLadder {
   target.index - @index
 }
 
+// Snapping
+
+pub fn Ladder.snap(self, value: D, direction: Direction) -> Snapped<D> fails SnapError {
+  claim if succeeds { result.total() == value.units }
+
+  rung = @rung_for(Target { numerator: value.units }, direction)
+  Snapped { rung, remainder: value.checked_sub(rung.value) else fail :overflow }
+}
+
+pub fn Rung.plus(self, amount: D, direction: Direction) -> Snapped<D> fails SnapError {
+  claim if succeeds { result.total() == @value.units + amount.units }
+
+  @ladder.snap(@value.checked_add(amount) else fail :overflow, direction)
+}
+
+pub fn Rung.minus(self, amount: D, direction: Direction) -> Snapped<D> fails SnapError {
+  claim if succeeds { result.total() == @value.units - amount.units }
+
+  @ladder.snap(@value.checked_sub(amount) else fail :overflow, direction)
+}
+
+fn Ladder.rung_for(self, target: Target, direction: Direction) -> Rung<D> fails SnapError {
+  // A ladder with no end should have rungs out there, so its top rung would be the wrong answer.
+  if not target.is_in_range() { fail :overflow }
+
+  index = snapping.snap(@grid.value, target, direction)
+    else fail if direction is :floor { SnapError.no_rung_below } else { SnapError.no_rung_above }
+  @at(index)
+}
+
 // Printing
 
 pub Rung<D> is Shown {
@@ -203,6 +247,16 @@ pub BuildError is Shown {
   }
 }
 
+pub SnapError is Shown {
+  fn text(self) -> LogLine {
+    match self {
+      :no_rung_below => "the number is below the bottom rung"
+      :no_rung_above => "the number is above the top rung"
+      :overflow => "the number or its remainder is too large for the ladder's type"
+    }
+  }
+}
+
 pub NotOnLadder is Shown {
   fn text(self) -> LogLine { "the other value isn't on this ladder" }
 }
@@ -213,6 +267,8 @@ pub spec fn Ladder.is_rung(self, units: Int) -> Bool { @grid.is_rung(units) }
 
 // How many rungs are below a number.
 pub spec fn Ladder.rank(self, units: Int) -> Int { @grid.rank(units) }
+
+pub spec fn Snapped.total(self) -> Int { @rung.value.units + @remainder.units }
 
 pub spec fn Band.is_rung(self, units: Int) -> Bool {
   @step.units > 0 and is_within(units, @from, @to) and (units - @from.units) % @step.units == 0
@@ -236,18 +292,4 @@ pub spec fn is_sound<D: Decimal>(bands: [Band<D>], at: Int) -> Bool {
     and (at == 0 or (bands[at - 1].to is some(to) and to.units <= band.from.units))
 }
 
-internal proof fn ranks_follow_values<D: Decimal>(ladder: Ladder<D>) {
-  claim every low: Int {
-    every high: Int {
-      if ladder.is_rung(low) and low < high { ladder.rank(low) < ladder.rank(high) }
-    }
-  } by {
-    grid.rank_grows(ladder.grid.value, low, high)
-  }
-
-  claim every rung: Int {
-    if ladder.is_rung(rung) { ladder.rank(rung) < ladder.size() }
-  } by {
-    grid.rank_is_at_most_size(ladder.grid.value, rung + 1)
-  }
-}
+internal spec fn Ladder.rungs(self) -> Grid { @grid.value }

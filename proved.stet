@@ -1,7 +1,8 @@
 // The rules that compare several calls, stated with only what a user of the package can see.
 // Generic code is proved for the types that it's given, which here have two decimal places.
 
-import ./ladder { Band, Ladder, Rung }
+import ./core/grid
+import ./ladder { Band, Direction, Ladder, Rung }
 
 pub type Price = Decimal(2)
 
@@ -12,13 +13,14 @@ pub fn call_everything(steps: Ladder<Price>, rung: Rung<Price>, price: Price) {
   _ = Ladder<Price>.from_bands([Band { from: price, step: price }])
   _ = (steps.rung(price), steps.bottom(), steps.top())
   _ = (rung.up(), rung.down(), rung.distance_to(rung))
+  _ = (rung.plus(price, :nearest), rung.minus(price, :nearest))
 }
 
 pub proof fn stepping_back_returns_to_the_start(start: Rung<Price>, rungs: i128) {
   claim if start.up(rungs) is some(moved) { moved.down(rungs)?.value == start.value }
   claim if start.down(rungs) is some(moved) { moved.up(rungs)?.value == start.value }
 
-  ladder.ranks_follow_values(start.ladder)
+  grid.ranks_follow_values(start.ladder.rungs())
 }
 
 pub proof fn a_step_skips_no_rung(start: Rung<Price>, other: Price) {
@@ -31,19 +33,69 @@ pub proof fn a_step_skips_no_rung(start: Rung<Price>, other: Price) {
     start.down() is some(next) and other <= next.value < start.value
   }
 
-  ladder.ranks_follow_values(start.ladder)
+  grid.ranks_follow_values(start.ladder.rungs())
 }
 
 pub proof fn a_move_is_that_many_single_steps(start: Rung<Price>, rungs: i128) {
   require rungs > 0
   claim start.up(rungs)?.value == start.up(rungs - 1)?.up()?.value
 
-  ladder.ranks_follow_values(start.ladder)
+  grid.ranks_follow_values(start.ladder.rungs())
 }
 
 pub proof fn only_the_distance_leads_there(start: Rung<Price>, target: Rung<Price>, rungs: i128) {
   require start.ladder.has(target.value)
   claim (start.up(rungs)?.value == target.value) == (rungs == start.distance_to(target))
 
-  ladder.ranks_follow_values(start.ladder)
+  grid.ranks_follow_values(start.ladder.rungs())
+}
+
+// Whether a snap may leave this remainder.
+spec fn allows(way: Direction, remainder: Int) -> Bool {
+  not (way is :floor and remainder < 0) and not (way is :ceiling and remainder > 0)
+}
+
+// Whether a snap should rather leave this remainder than that of another rung.
+spec fn prefers(way: Direction, remainder: Int, other: Int) -> Bool {
+  if not allows(way, remainder) { return false }
+  if not allows(way, other) { return true }
+  if remainder == -other {
+    return remainder == 0 or (remainder > 0) == (way is :nearest_ties_low)
+  }
+
+  max(remainder, -remainder) <= max(other, -other)
+}
+
+pub proof fn no_rung_is_nearer(steps: Ladder<Price>, value: Price, way: Direction, other: Price) {
+  require steps.has(other)
+  claim if steps.snap(value, way) returns snapped {
+    steps.has(snapped.rung.value)
+      and prefers(way, snapped.remainder.units, value.units - other.units)
+  }
+}
+
+pub proof fn a_rung_in_reach_is_found(
+  steps: Ladder<Price>,
+  value: Price,
+  way: Direction,
+  rung: Price,
+) {
+  require steps.has(rung), allows(way, value.units - rung.units)
+  require -Int.max_value() <= value.units - rung.units <= Int.max_value()
+  claim steps.has(steps.snap(value, way).rung.value)
+}
+
+pub proof fn snapping_keeps_order(steps: Ladder<Price>, low: Price, high: Price, way: Direction) {
+  require low <= high
+  claim if steps.snap(low, way) returns first and steps.snap(high, way) returns second {
+    first.rung.value <= second.rung.value
+  }
+}
+
+pub proof fn a_sum_is_snapped(start: Rung<Price>, amount: Price, total: Price, way: Direction) {
+  claim if start.ladder.snap(total, way) returns snapped {
+    (total.units != start.value.units + amount.units or identical(start.plus(amount, way), snapped))
+      and (total.units != start.value.units - amount.units
+        or identical(start.minus(amount, way), snapped))
+  }
 }

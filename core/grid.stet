@@ -133,6 +133,23 @@ pub fn Grid.has(self, value: Int) -> Bool {
   @count_below(i128(value) + 1) > @count_below(value)
 }
 
+// No two rungs have the same index, and a higher rung has a higher one.
+pub proof fn ranks_follow_values(grid: Grid) {
+  claim every low: Int {
+    every high: Int {
+      if grid.is_rung(low) and low < high { grid.rank(low) < grid.rank(high) }
+    }
+  } by {
+    rank_grows(grid, low, high)
+  }
+
+  claim every rung: Int {
+    if grid.is_rung(rung) { grid.rank(rung) < grid.size() }
+  } by {
+    rank_is_at_most_size(grid, rung + 1)
+  }
+}
+
 // A higher limit has every rung below it that a lower one has.
 pub proof fn rank_grows(grid: Grid, low: Int, high: Int) {
   decreases max(high - low, 0)
@@ -142,7 +159,7 @@ pub proof fn rank_grows(grid: Grid, low: Int, high: Int) {
   if low < high { rank_grows(grid, low, high - 1) }
 }
 
-pub proof fn rank_is_at_most_size(grid: Grid, limit: Int) {
+proof fn rank_is_at_most_size(grid: Grid, limit: Int) {
   claim grid.rank(limit) <= grid.rank(grid.end())
 
   rank_grows(grid, limit, grid.end())

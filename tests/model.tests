@@ -1,0 +1,49 @@
+// A slow, plain version of the package, in which a ladder is a sorted list of units.
+
+import ladder { Band, Direction, Ladder }
+import ./helpers { Price }
+
+pub type Small = Int where -40 <= it <= 40
+pub type Step = Int where 1 <= it <= 9
+pub type Few = Int where 0 <= it <= 20
+
+pub data BandSketch { step: Step, steps: Few, gap_after: Few }
+
+// Describes a ladder of bands in such a way that every generated one is valid.
+pub data Sketch { bottom: Small, bands: List<BandSketch> } where 1 <= bands.size <= 4
+
+pub fn Sketch.ladder(self) -> Ladder<Price> {
+  var bands = List<Band<Price>>(), from = Price.units(@bottom)
+  for band in @bands {
+    step = Price.units(band.step)
+    to = from + step * band.steps
+    bands.push(Band { from, to, step })
+    from = to + Price.units(band.gap_after)
+  }
+
+  Ladder<Price>.from_bands(bands)
+}
+
+pub fn Sketch.rungs(self) -> List<Int> {
+  var rungs = List<Int>(), at: Int = @bottom
+  for band in @bands {
+    rungs.push_unique(at)
+    for _ in 0..band.steps {
+      at += band.step
+      rungs.push(at)
+    }
+
+    at += band.gap_after
+  }
+
+  rungs
+}
+
+pub fn snap(rungs: [Int], number: Int, direction: Direction) -> Int? {
+  match direction {
+    :floor => rungs.filter(rung => rung <= number).max()
+    :ceiling => rungs.filter(rung => rung >= number).min()
+    :nearest => rungs.min_by(rung => ((rung - number).abs(), -rung))
+    :nearest_ties_low => rungs.min_by(rung => ((rung - number).abs(), rung))
+  }
+}
