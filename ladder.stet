@@ -8,6 +8,7 @@ pub module
 must only panic explicitly
 
 import ./core/decades
+import ./core/exact
 import ./core/grid { Grid }
 import ./core/run { Edge }
 import ./core/snapping { Target }
@@ -35,7 +36,10 @@ pub data Band<D: Decimal> { from: D, to: D? = none, step: D }
 pub type Direction = snapping.Direction
 
 // The rung's value plus the remainder is exactly the number that was snapped.
-pub data Snapped<D: Decimal> { rung: Rung<D>, remainder: D }
+pub data Snapped<D: Decimal, Remainder> { rung: Rung<D>, remainder: Remainder }
+
+// A remainder that may have more places than D has.
+pub type Exact = exact.Exact
 
 // Why a ladder couldn't be built. Each number is the position in the list of the item at fault.
 pub type BuildError =
@@ -198,24 +202,56 @@ pub fn Rung.distance_to(self, other: Rung<D>) -> i128 fails NotOnLadder {
 
 // Snapping
 
-pub fn Ladder.snap(self, value: D, direction: Direction) -> Snapped<D> fails SnapError {
-  claim if succeeds { result.total() == value.units }
+pub fn Ladder.snap(self, value: D, direction: Direction) -> Snapped<D, D> fails SnapError {
+  claim if succeeds { total(result) == value.units }
 
   rung = @rung_for(Target { numerator: value.units }, direction)
   Snapped { rung, remainder: value.checked_sub(rung.value) else fail :overflow }
 }
 
-pub fn Rung.plus(self, amount: D, direction: Direction) -> Snapped<D> fails SnapError {
-  claim if succeeds { result.total() == @value.units + amount.units }
+pub fn Rung.plus(self, amount: D, direction: Direction) -> Snapped<D, D> fails SnapError {
+  claim if succeeds { total(result) == @value.units + amount.units }
 
   @ladder.snap(@value.checked_add(amount) else fail :overflow, direction)
 }
 
-pub fn Rung.minus(self, amount: D, direction: Direction) -> Snapped<D> fails SnapError {
-  claim if succeeds { result.total() == @value.units - amount.units }
+pub fn Rung.minus(self, amount: D, direction: Direction) -> Snapped<D, D> fails SnapError {
+  claim if succeeds { total(result) == @value.units - amount.units }
 
   @ladder.snap(@value.checked_sub(amount) else fail :overflow, direction)
 }
+
+// Snaps the exact product. The remainder has as many places as D and F have between them.
+pub fn Rung.times<D: Decimal, F: Decimal>(
+  self,
+  factor: F,
+  direction: Direction,
+) -> Snapped<D, Exact> fails SnapError {
+  @ladder.snap_product(@value.units, factor, direction)
+}
+
+// Snaps a number of another Decimal type, such as an average price, without rounding it to D first.
+// The remainder has as many places as D and F have between them.
+pub fn Ladder.snap_decimal<D: Decimal, F: Decimal>(
+  self,
+  value: F,
+  direction: Direction,
+) -> Snapped<D, Exact> fails SnapError {
+  @snap_product(units_in_one<D>(), value, direction)
+}
+
+fn Ladder.snap_product<D: Decimal, F: Decimal>(
+  self,
+  units: Int,
+  factor: F,
+  direction: Direction,
+) -> Snapped<D, Exact> fails SnapError {
+  target = Target { numerator: i128(units) * factor.units, scale: units_in_one<F>() }
+  rung = @rung_for(target, direction)
+  Snapped { rung, remainder: exact.of(target.remainder(rung.value.units), D.places + F.places) }
+}
+
+fn units_in_one<D: Decimal>() -> snapping.Scale { Int(10).pow(D.places) }
 
 fn Ladder.rung_for(self, target: Target, direction: Direction) -> Rung<D> fails SnapError {
   // A ladder with no end should have rungs out there, so its top rung would be the wrong answer.
@@ -268,7 +304,9 @@ pub spec fn Ladder.is_rung(self, units: Int) -> Bool { @grid.is_rung(units) }
 // How many rungs are below a number.
 pub spec fn Ladder.rank(self, units: Int) -> Int { @grid.rank(units) }
 
-pub spec fn Snapped.total(self) -> Int { @rung.value.units + @remainder.units }
+pub spec fn total<D: Decimal>(snapped: Snapped<D, D>) -> Int {
+  snapped.rung.value.units + snapped.remainder.units
+}
 
 pub spec fn Band.is_rung(self, units: Int) -> Bool {
   @step.units > 0 and is_within(units, @from, @to) and (units - @from.units) % @step.units == 0

@@ -1,10 +1,12 @@
-// The rules that compare several calls, stated with only what a user of the package can see.
-// Generic code is proved for the types that it's given, which here have two decimal places.
+// The rules that compare several calls, stated in terms of the package's public functions. Generic
+// code is proved for the types that it's given, which here are Price and Rate.
 
 import ./core/grid
-import ./ladder { Band, Direction, Ladder, Rung }
+import ./core/snapping { Target }
+import ./ladder { Band, Direction, Exact, Ladder, Rung, Snapped }
 
 pub type Price = Decimal(2)
+pub type Rate = Decimal(4)
 
 // A generic function's own claims are only proved if some code calls it, which is all this is for.
 pub fn call_everything(steps: Ladder<Price>, rung: Rung<Price>, price: Price) {
@@ -90,6 +92,10 @@ pub proof fn snapping_keeps_order(steps: Ladder<Price>, low: Price, high: Price,
   claim if steps.snap(low, way) returns first and steps.snap(high, way) returns second {
     first.rung.value <= second.rung.value
   }
+
+  lower = Target { numerator: low.units }
+  higher = Target { numerator: high.units }
+  snapping.best_keeps_order(steps.rungs(), lower, higher, way)
 }
 
 pub proof fn a_sum_is_snapped(start: Rung<Price>, amount: Price, total: Price, way: Direction) {
@@ -98,4 +104,71 @@ pub proof fn a_sum_is_snapped(start: Rung<Price>, amount: Price, total: Price, w
       and (total.units != start.value.units - amount.units
         or identical(start.minus(amount, way), snapped))
   }
+}
+
+// The rest count in millionths, as a Price times a Rate does.
+spec fn millionths(price: Price) -> Int { price.units * 10_000 }
+
+spec fn is_exact(snapped: Snapped<Price, Exact>, number: Int) -> Bool {
+  snapped.remainder.places() == 6
+    and millionths(snapped.rung.value) + snapped.remainder.units() == number
+}
+
+pub proof fn a_product_is_snapped(start: Rung<Price>, rate: Rate, way: Direction, other: Price) {
+  require start.ladder.has(other)
+
+  spec product = start.value.units * rate.units
+  claim if start.times(rate, way) returns snapped {
+    start.ladder.has(snapped.rung.value)
+      and is_exact(snapped, product)
+      and prefers(way, snapped.remainder.units(), product - millionths(other))
+  }
+
+  claim if allows(way, product - millionths(other))
+      and Int.min_value() * 10_000 <= product <= Int.max_value() * 10_000 {
+    is_exact(start.times(rate, way), product)
+  }
+}
+
+pub proof fn a_finer_number_is_snapped(
+  steps: Ladder<Price>,
+  value: Rate,
+  way: Direction,
+  other: Price,
+) {
+  require steps.has(other)
+
+  spec number = value.units * 100
+  claim if steps.snap_decimal(value, way) returns snapped {
+    steps.has(snapped.rung.value)
+      and is_exact(snapped, number)
+      and prefers(way, snapped.remainder.units(), number - millionths(other))
+  }
+
+  claim if allows(way, number - millionths(other)) {
+    is_exact(steps.snap_decimal(value, way), number)
+  }
+}
+
+pub proof fn products_keep_order(a: Rung<Price>, x: Rate, b: Rung<Price>, y: Rate, way: Direction) {
+  require identical(a.ladder, b.ladder), a.value.units * x.units <= b.value.units * y.units
+  claim if a.times(x, way) returns first and b.times(y, way) returns second {
+    first.rung.value <= second.rung.value
+  }
+
+  lower = Target { numerator: a.value.units * x.units, scale: 10_000 }
+  higher = Target { numerator: b.value.units * y.units, scale: 10_000 }
+  snapping.best_keeps_order(a.ladder.rungs(), lower, higher, way)
+}
+
+pub proof fn finer_numbers_keep_order(steps: Ladder<Price>, low: Rate, high: Rate, way: Direction) {
+  require low <= high
+  claim if steps.snap_decimal(low, way) returns first
+      and steps.snap_decimal(high, way) returns second {
+    first.rung.value <= second.rung.value
+  }
+
+  lower = Target { numerator: 100 * low.units, scale: 10_000 }
+  higher = Target { numerator: 100 * high.units, scale: 10_000 }
+  snapping.best_keeps_order(steps.rungs(), lower, higher, way)
 }

@@ -93,3 +93,16 @@ pub spec fn is_best(rungs: Grid, target: Target, direction: Direction, rung: Int
 pub spec fn gap(target: Target, rung: Int) -> Int {
   max(target.numerator - rung * target.scale, rung * target.scale - target.numerator)
 }
+
+pub proof fn best_keeps_order(rungs: Grid, low: Target, high: Target, direction: Direction) {
+  require low.scale == high.scale, low.numerator <= high.numerator
+  claim every first: Int {
+    every second: Int {
+      if is_best(rungs, low, direction, first) and is_best(rungs, high, direction, second) {
+        first <= second
+      }
+    }
+  } by {
+    cases direction
+  }
+}

@@ -1,0 +1,49 @@
+// The remainder of a product, which can have more decimal places than any Decimal does.
+
+// As many as two Decimals have between them.
+pub type Places = Int where 0 <= it <= 36
+
+// The number count / 10^scale. The fields are private so that users don't get an == by which 0.5
+// isn't 0.50.
+pub type Exact { count: i128, scale: Places }
+
+pub fn of(units: i128, places: Places) -> Exact { Exact { count: units, scale: places } }
+
+pub fn Exact.units(self) -> i128 { @count }
+
+pub fn Exact.places(self) -> Int { @scale }
+
+pub fn Exact.is_zero(self) -> Bool { @count == 0 }
+
+// Returns none if D is too small or has too few places for it. Nothing is rounded.
+pub fn Exact.to<D: Decimal>(self) -> D? {
+  floor = @round<D>(:floor)
+  if floor == @round<D>(:ceiling) { floor } else { none }
+}
+
+// Rounds to D's places, or returns none if D is too small for the result.
+pub fn Exact.round<D: Decimal>(self, rounding: Round) -> D? {
+  D.units(try Int.of(try @units_at(D.places, rounding)))
+}
+
+fn Exact.units_at(self, places: Places, rounding: Round) -> i128? {
+  if places >= @scale {
+    @count.checked_mul(power_of_ten(places - @scale))
+  } else {
+    @count.div_round(power_of_ten(@scale - places), rounding)
+  }
+}
+
+// It's worked out in halves, since each of those fits in an Int.
+fn power_of_ten(exponent: Places) -> i128 {
+  i128(Int(10).pow(exponent / 2)) * Int(10).pow(exponent - exponent / 2)
+}
+
+// It prints with all of its places, as a Decimal does.
+pub Exact is Shown {
+  fn text(self) -> Text {
+    var digits = @count.text().trim_prefix("-").pad_start(@scale + 1, '0')
+    if @scale > 0 { digits.insert(digits.size - @scale, ".") }
+    if @count < 0 { "-{digits}" } else { digits }
+  }
+}
