@@ -72,7 +72,7 @@ pub fn Ladder.from_bands(bands: [Band<D>]) -> Ladder<D> fails BuildError {
   var built = Grid.empty()
   for at, band in bands {
     invariant every earlier in 0..at { is_sound(bands, earlier) }
-    invariant built.end() <= if at == 0 { grid.lowest } else { bands[at - 1].end() }
+    invariant built.end() <= if at == 0 { grid.lowest } else { just_past(bands[at - 1].to) }
     invariant at == 0 or built.is_rung(bands[0].from.units)
     invariant every units: Int {
       built.is_rung(units) == any earlier in 0..at { bands[earlier].is_rung(units) }
@@ -80,7 +80,7 @@ pub fn Ladder.from_bands(bands: [Band<D>]) -> Ladder<D> fails BuildError {
 
     band.check(at)
     if at > 0 and not band.can_follow(bands[at - 1]) { fail :overlapping_band(at) }
-    built.push_band(band.from.units, band.end(), band.step.units)
+    built.push_band(band.from.units, just_past(band.to), band.step.units)
   }
 
   Ladder<D>.of_grid(built) else fail :no_rungs
@@ -102,7 +102,7 @@ fn Band.can_follow(self, previous: Band<D>) -> Bool {
   previous.to is some(to) and to.units <= @from.units
 }
 
-fn Band.end(self) -> Edge { i128(@to?.units else Int.max_value()) + 1 }
+fn just_past<D: Decimal>(last: D?) -> Edge { i128(last?.units else Int.max_value()) + 1 }
 
 // The values may be in any order, and may repeat.
 pub fn Ladder.from_list(values: [D]) -> Ladder<D> fails BuildError {
@@ -180,6 +180,23 @@ fn Ladder.at(self, index: i128) -> Rung<D> {
   require 0 <= index < @size()
 
   Rung { value: D.units(@grid.at(index)), index, ladder: self }
+}
+
+// Goes through some of a ladder's rungs from low to high, making each only when it's needed.
+pub type Rungs<D: Decimal> { ladder: Ladder<D>, index: i128, end: i128 }
+
+// The rungs in from..=to, which needn't be rungs themselves. Either bound can be left out.
+pub fn Ladder.rungs(self, from: D? = none, to: D? = none) -> Rungs<D> {
+  start = from?.units else Int.min_value()
+  Rungs { ladder: self, index: @grid.count_below(start), end: @grid.count_below(just_past(to)) }
+}
+
+pub Rungs<D> is Iterator {
+  fn next(edit self) -> Rung<D>? {
+    if @index >= @end { return none }
+    @index += 1
+    @ladder.rung_at(@index - 1)
+  }
 }
 
 // Stepping
@@ -330,4 +347,4 @@ pub spec fn is_sound<D: Decimal>(bands: [Band<D>], at: Int) -> Bool {
     and (at == 0 or (bands[at - 1].to is some(to) and to.units <= band.from.units))
 }
 
-internal spec fn Ladder.rungs(self) -> Grid { @grid.value }
+internal spec fn Ladder.as_grid(self) -> Grid { @grid.value }

@@ -13,7 +13,7 @@ pub fn call_everything(steps: Ladder<Price>, rung: Rung<Price>, price: Price) {
   _ = Ladder<Price>.from_list([price])
   _ = Ladder<Price>.from_decades([price], price)
   _ = Ladder<Price>.from_bands([Band { from: price, step: price }])
-  _ = (steps.rung(price), steps.bottom(), steps.top())
+  _ = (steps.rung(price), steps.bottom(), steps.top(), steps.rungs().first())
   _ = (rung.up(), rung.down(), rung.distance_to(rung))
   _ = (rung.plus(price, :nearest), rung.minus(price, :nearest))
 }
@@ -22,7 +22,7 @@ pub proof fn stepping_back_returns_to_the_start(start: Rung<Price>, rungs: i128)
   claim if start.up(rungs) is some(moved) { moved.down(rungs)?.value == start.value }
   claim if start.down(rungs) is some(moved) { moved.up(rungs)?.value == start.value }
 
-  grid.ranks_follow_values(start.ladder.rungs())
+  grid.ranks_follow_values(start.ladder.as_grid())
 }
 
 pub proof fn a_step_skips_no_rung(start: Rung<Price>, other: Price) {
@@ -35,21 +35,21 @@ pub proof fn a_step_skips_no_rung(start: Rung<Price>, other: Price) {
     start.down() is some(next) and other <= next.value < start.value
   }
 
-  grid.ranks_follow_values(start.ladder.rungs())
+  grid.ranks_follow_values(start.ladder.as_grid())
 }
 
 pub proof fn a_move_is_that_many_single_steps(start: Rung<Price>, rungs: i128) {
   require rungs > 0
   claim start.up(rungs)?.value == start.up(rungs - 1)?.up()?.value
 
-  grid.ranks_follow_values(start.ladder.rungs())
+  grid.ranks_follow_values(start.ladder.as_grid())
 }
 
 pub proof fn only_the_distance_leads_there(start: Rung<Price>, target: Rung<Price>, rungs: i128) {
   require start.ladder.has(target.value)
   claim (start.up(rungs)?.value == target.value) == (rungs == start.distance_to(target))
 
-  grid.ranks_follow_values(start.ladder.rungs())
+  grid.ranks_follow_values(start.ladder.as_grid())
 }
 
 // Whether a snap may leave this remainder.
@@ -95,7 +95,7 @@ pub proof fn snapping_keeps_order(steps: Ladder<Price>, low: Price, high: Price,
 
   lower = Target { numerator: low.units }
   higher = Target { numerator: high.units }
-  snapping.best_keeps_order(steps.rungs(), lower, higher, way)
+  snapping.best_keeps_order(steps.as_grid(), lower, higher, way)
 }
 
 pub proof fn a_sum_is_snapped(start: Rung<Price>, amount: Price, total: Price, way: Direction) {
@@ -158,7 +158,7 @@ pub proof fn products_keep_order(a: Rung<Price>, x: Rate, b: Rung<Price>, y: Rat
 
   lower = Target { numerator: a.value.units * x.units, scale: 10_000 }
   higher = Target { numerator: b.value.units * y.units, scale: 10_000 }
-  snapping.best_keeps_order(a.ladder.rungs(), lower, higher, way)
+  snapping.best_keeps_order(a.ladder.as_grid(), lower, higher, way)
 }
 
 pub proof fn finer_numbers_keep_order(steps: Ladder<Price>, low: Rate, high: Rate, way: Direction) {
@@ -170,5 +170,5 @@ pub proof fn finer_numbers_keep_order(steps: Ladder<Price>, low: Rate, high: Rat
 
   lower = Target { numerator: 100 * low.units, scale: 10_000 }
   higher = Target { numerator: 100 * high.units, scale: 10_000 }
-  snapping.best_keeps_order(steps.rungs(), lower, higher, way)
+  snapping.best_keeps_order(steps.as_grid(), lower, higher, way)
 }

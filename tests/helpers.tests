@@ -7,12 +7,7 @@ pub fn rung<D: Decimal>(steps: Ladder<D>, value: D) -> Rung<D> {
   steps.rung(value) else panic("the test names a rung")
 }
 
-pub fn values<D: Decimal>(steps: Ladder<D>) -> List<D> {
-  List.filled_by(
-    Int(steps.size()),
-    index => steps.rung_at(index)?.value else panic("it's in range"),
-  )
-}
+pub fn values<D: Decimal>(steps: Ladder<D>) -> List<D> { steps.rungs().map(found => found.value) }
 
 // The 350 odds that a betting exchange allows.
 pub fn odds() -> Ladder<Price> {

@@ -13,6 +13,13 @@ test "a value between rungs can't be made" {
   expect sizes().rung(2.49) is none and not sizes().has(2.49)
 }
 
+test "a range of rungs includes its bounds" {
+  expect sizes().rungs(0.25, 2.5).map(found => found.value) == [0.25, 2.5]
+  expect sizes().rungs(from: 0.26).map(found => found.index) == [2, 3]
+  expect sizes().rungs(to: 0).map(found => found.value) == [-1]
+  expect sizes().rungs(3, each(9, 0)).count() == 0
+}
+
 test "a step past either end gives none" {
   expect sizes().top().up() is none and sizes().bottom().down() is none
 
