@@ -7,6 +7,7 @@ pub module
 
 must only panic explicitly
 
+import ./core/combine
 import ./core/decades
 import ./core/exact
 import ./core/grid { Grid }
@@ -277,6 +278,27 @@ fn Ladder.rung_for(self, target: Target, direction: Direction) -> Rung<D> fails 
   index = snapping.snap(@grid.value, target, direction)
     else fail if direction is :floor { SnapError.no_rung_below } else { SnapError.no_rung_above }
   @at(index)
+}
+
+// Combining two ladders
+
+// The ladder that has every rung of both.
+pub fn Ladder.merge(self, other: Ladder<D>) -> Ladder<D> {
+  claim every units: Int {
+    result.is_rung(units) == (@is_rung(units) or other.is_rung(units))
+  }
+
+  Ladder<D>.of_grid(combine.combine(@grid.value, other.grid.value, :either))
+    else panic("a merge keeps every rung, and each ladder has one")
+}
+
+// The ladder of the rungs that are on both, or none if there aren't any.
+pub fn Ladder.intersect(self, other: Ladder<D>) -> Ladder<D>? {
+  claim every units: Int {
+    (result is some(common) and common.is_rung(units)) == (@is_rung(units) and other.is_rung(units))
+  }
+
+  Ladder<D>.of_grid(combine.combine(@grid.value, other.grid.value, :both))
 }
 
 // Printing

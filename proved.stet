@@ -16,6 +16,7 @@ pub fn call_everything(steps: Ladder<Price>, rung: Rung<Price>, price: Price) {
   _ = (steps.rung(price), steps.bottom(), steps.top(), steps.rungs().first())
   _ = (rung.up(), rung.down(), rung.distance_to(rung))
   _ = (rung.plus(price, :nearest), rung.minus(price, :nearest))
+  _ = (steps.merge(rung.ladder), steps.intersect(rung.ladder))
 }
 
 pub proof fn stepping_back_returns_to_the_start(start: Rung<Price>, rungs: i128) {

@@ -15,6 +15,7 @@ pub type Grid {
   }
 
 pub const lowest: Edge = Int.min_value()
+pub const past_highest: Edge = 1 << 63
 
 pub spec fn Grid.is_rung(self, value: Int) -> Bool {
   any run in @runs { run.has(value) }
@@ -131,6 +132,42 @@ pub fn Grid.has(self, value: Int) -> Bool {
   claim result == @is_rung(value)
 
   @count_below(i128(value) + 1) > @count_below(value)
+}
+
+pub fn Grid.count_between(self, start: Edge, end: Edge) -> i128 {
+  @count_below(end) - @count_below(start)
+}
+
+// Lists the rungs in start..end.
+pub fn Grid.between(self, start: Edge, end: Edge) -> List<Int> {
+  claim run.is_rising(result)
+  claim every value: Int {
+    result.has(value) == (start <= value < end and @is_rung(value))
+  }
+
+  proof ranks_follow_values(self)
+  (first, last) = (@count_below(start), @count_below(end))
+  prove every value: Int {
+    if @is_rung(value) { (start <= value < end) == (first <= @rank(value) < last) }
+  } by {
+    rank_grows(self, value, start)
+    rank_grows(self, start, value)
+    rank_grows(self, value, end)
+    rank_grows(self, end, value)
+  }
+
+  var rungs = List<Int>(), index = first
+  while index < last {
+    invariant first <= index <= max(first, last) and run.is_rising(rungs)
+    invariant every value: Int {
+      rungs.has(value) == (@is_rung(value) and first <= @rank(value) < index)
+    }
+
+    rungs.push(@at(index))
+    index += 1
+  }
+
+  rungs
 }
 
 // No two rungs have the same index, and a higher rung has a higher one.

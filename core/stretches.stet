@@ -1,0 +1,106 @@
+// Finds ranges of values over which a grid repeats itself.
+
+import ./grid { Grid }
+import ./run { Edge, Period }
+
+pub data Stretch { start: Edge, end: Edge, period: Period } where start + period <= end
+
+// The value at the same place in the stretch's first period.
+pub spec fn Stretch.fold(self, value: Int) -> Int { @start + (value - @start) % @period }
+
+// Whether the grid's rungs in the first period say where they are in the whole stretch.
+pub spec fn Stretch.suits(self, rungs: Grid) -> Bool {
+  every value: Int {
+    if @start <= value < @end { rungs.is_rung(value) == rungs.is_rung(@fold(value)) }
+  }
+}
+
+// The stretch from a value to the end of the run that it's in, or else to the start of the next.
+pub fn rest_of_run(rungs: Grid, start: Edge) -> Stretch {
+  require start <= Int.max_value()
+  claim result.start == start
+  claim result.suits(rungs)
+
+  ended = rungs.runs.partition_point(earlier => earlier.end <= start)
+  next = rungs.runs.get(ended) else return Stretch { start, end: grid.past_highest, period: 1 }
+  if start < next.start { return Stretch { start, end: next.start, period: 1 } }
+
+  prove every value: Int {
+    if start <= value < next.end { rungs.is_rung(value) == next.has(value) }
+  }
+
+  prove every value: Int {
+    if start <= value {
+      (start - next.start + (value - start) % next.period) % next.period
+        == (value - next.start) % next.period
+    }
+  } by {
+    remainder_of_sum(start - next.start, value - start, next.period)
+  }
+
+  Stretch { start, end: next.end, period: min(next.period, next.end - start) }
+}
+
+// The part that two stretches have in common, with a period that suits both.
+pub fn overlap(first: Stretch, second: Stretch) -> Stretch {
+  require first.start == second.start
+  claim result.start == first.start
+  claim is_part_of(result, first) and is_part_of(result, second)
+
+  end = min(first.end, second.end)
+  length = end - first.start
+
+  // A period that's too long for an Int can't come round more than twice, so little is lost.
+  period = if Int.of(first.period) is some(a) and Int.of(second.period) is some(b) {
+    min(common_multiple(a, b), length)
+  } else {
+    length
+  }
+
+  Stretch { start: first.start, end, period }
+}
+
+fn common_multiple(a: Int, b: Int) -> i128 {
+  require a > 0, b > 0
+  claim result > 0
+  claim result % a == 0 and result % b == 0
+
+  divisor = a.gcd(b)
+  prove (a / divisor) * b == (b / divisor) * a
+  i128(a / divisor) * b
+}
+
+pub spec fn is_part_of(part: Stretch, whole: Stretch) -> Bool {
+  part.start == whole.start
+    and part.end <= whole.end
+    and (part.period == part.end - part.start or part.period % whole.period == 0)
+}
+
+pub proof fn still_repeats(rungs: Grid, whole: Stretch, part: Stretch) {
+  require whole.suits(rungs), is_part_of(part, whole)
+  claim part.suits(rungs)
+
+  if part.period % whole.period == 0 {
+    prove every value: Int {
+      if part.start <= value < part.end { whole.fold(part.fold(value)) == whole.fold(value) }
+    } by {
+      remainder_of_remainder(value - part.start, part.period, whole.period)
+    }
+  }
+}
+
+proof fn remainder_of_remainder(number: Int, multiple: Int, divisor: Int) {
+  require number >= 0, multiple > 0, divisor > 0, multiple % divisor == 0
+  claim number % multiple % divisor == number % divisor
+
+  laps = number / multiple * (multiple / divisor) + number % multiple / divisor
+  run.remainder_of_laps(laps, divisor, number % multiple % divisor)
+}
+
+proof fn remainder_of_sum(a: Int, b: Int, divisor: Int) {
+  require a >= 0, b >= 0, divisor > 0
+  claim (a + b % divisor) % divisor == (a + b) % divisor
+
+  reduced = a + b % divisor
+  run.remainder_of_laps(b / divisor + reduced / divisor, divisor, reduced % divisor)
+}

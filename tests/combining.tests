@@ -1,0 +1,68 @@
+import ladder { Band, Ladder }
+import ./helpers { Price, Whole, odds, rung, values }
+import ./model { Sketch }
+
+fn band(from: Price, to: Price?, step: Price) -> Ladder<Price> {
+  Ladder<Price>.from_bands([Band { from, to, step }])
+}
+
+test "ladders of different kinds combine" {
+  coins = Ladder<Price>.from_decades([1, 2, 5], from: 0.5, to: 2000)
+  common = odds().intersect(coins) else panic("they share rungs")
+  expect values(common) == [2, 5, 10, 20, 50, 100, 200, 500, 1000]
+  expect odds().merge(coins).size() == 353
+}
+
+test "ladders that share no rung have no intersection" {
+  expect band(0, 10, 2).intersect(band(1, 11, 2)) is none
+  expect band(0, 10, 2).intersect(band(12, 20, 2)) is none
+}
+
+test "long bands combine without listing their rungs" {
+  (twos, fives) = (band(0, 1_000_000_000_000, 0.02), band(0, 1_000_000_000_000, 0.05))
+  merged = twos.merge(fives)
+  expect merged.size() == 60_000_000_000_001
+  expect rung(merged, 7_000_000.04).up()?.value == 7_000_000.05
+  expect twos.intersect(fives)?.size() == 10_000_000_000_001
+}
+
+test "bands with no end combine too" {
+  (twos, fives) = (band(0, none, 0.02), band(-1, none, 0.05))
+  expect twos.merge(fives).top().value == 92233720368547758.06
+  expect twos.intersect(fives)?.top().value == 92233720368547758
+}
+
+test "lists combine at the ends of the type's range" {
+  (least, most) = (Whole(Int.min_value()), Whole(Int.max_value()))
+  first = Ladder<Whole>.from_list([least, 1, most])
+  second = Ladder<Whole>.from_list([least, 2, most])
+  expect values(first.merge(second)) == [least, 1, 2, most]
+  expect first.intersect(second).map(common => values(common)) == [least, most]
+}
+
+type Change = merge(Sketch) | intersect(Sketch)
+
+test "a series of changes matches the same changes to a set" (
+  first: Sketch,
+  changes: List<Change>,
+) {
+  var steps = first.ladder(), expected = Set.of(first.rungs())
+  for change in changes {
+    match change {
+      :merge(sketch) => {
+        steps = steps.merge(sketch.ladder())
+        expected.extend(sketch.rungs())
+      }
+      :intersect(sketch) => {
+        common = expected.intersection(Set.of(sketch.rungs()))
+        reduced = steps.intersect(sketch.ladder())
+        expect (reduced is none) == common.is_empty()
+        steps = reduced else continue
+        expected = common
+      }
+    }
+
+    expect values(steps).map(value => value.units) == expected.keys().sorted()
+    for found in steps.rungs() { expect steps.rung(found.value)?.index == found.index }
+  }
+}
