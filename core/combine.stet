@@ -8,6 +8,9 @@ import ./grid { Grid }
 import ./run { Edge, Run }
 import ./stretches { Stretch }
 
+// A split adds two runs, which take about as much memory as this many listed rungs.
+const split_overhead = 32
+
 // Which grids a rung has to be on.
 pub type Keep = either | both
 
@@ -29,7 +32,7 @@ pub fn combine(left: Grid, right: Grid, keep: Keep) -> Grid {
       combined.is_rung(value) == (value < start and is_kept(left, right, keep, value))
     }
 
-    stretch = common_stretch(left, right, start)
+    stretch = common_stretch(left, right, keep, start)
     if kept_run(left, right, keep, stretch) is some(kept) { combined.push(kept) }
     start = stretch.end
   }
@@ -37,16 +40,33 @@ pub fn combine(left: Grid, right: Grid, keep: Keep) -> Grid {
   combined
 }
 
-fn common_stretch(left: Grid, right: Grid, start: Edge) -> Stretch {
+fn common_stretch(left: Grid, right: Grid, keep: Keep, start: Edge) -> Stretch {
   require start <= Int.max_value()
   claim result.start == start
   claim result.suits(left) and result.suits(right)
 
-  (first, second) = (stretches.rest_of_run(left, start), stretches.rest_of_run(right, start))
+  var first = stretches.rest_of_run(left, start), second = stretches.rest_of_run(right, start)
+  if keep is :either {
+    whole = stretches.overlap(first, second)
+    if should_split(whole, left, right, second) {
+      first = stretches.rung_or_gap(left, start)
+    } else if should_split(whole, right, left, first) {
+      second = stretches.rung_or_gap(right, start)
+    }
+  }
+
   common = stretches.overlap(first, second)
   proof stretches.still_repeats(left, first, common)
   proof stretches.still_repeats(right, second, common)
   common
+}
+
+// Whether a merge would take less memory if it gave each of the sparse grid's rungs its own run.
+// Otherwise, adding two distant rungs to a fine band would list all of the band between them.
+fn should_split(whole: Stretch, sparse: Grid, dense: Grid, dense_stretch: Stretch) -> Bool {
+  splits = sparse.count_between(whole.start, whole.end)
+  cost_of_each = split_overhead + dense_stretch.cycle_size(dense)
+  splits < whole.cycle_size(dense) / cost_of_each
 }
 
 fn kept_run(left: Grid, right: Grid, keep: Keep, stretch: Stretch) -> Run? {
@@ -62,6 +82,7 @@ fn kept_run(left: Grid, right: Grid, keep: Keep, stretch: Stretch) -> Run? {
 }
 
 fn kept_rungs(left: Grid, right: Grid, keep: Keep, start: Edge, end: Edge) -> List<Int> {
+  require start <= end
   claim run.is_rising(result)
   claim every value: Int {
     result.has(value) == (start <= value < end and is_kept(left, right, keep, value))

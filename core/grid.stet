@@ -134,8 +134,24 @@ pub fn Grid.has(self, value: Int) -> Bool {
   @count_below(i128(value) + 1) > @count_below(value)
 }
 
-pub fn Grid.count_between(self, start: Edge, end: Edge) -> i128 {
+pub fn Grid.count_between(self, start: Edge, end: Edge) -> Count {
+  require start <= end
+
+  proof rank_grows(self, start, end)
   @count_below(end) - @count_below(start)
+}
+
+// The lowest rung that's at or above the start.
+pub fn Grid.next_from(self, start: Edge) -> Int? {
+  claim if result is some(next) { next >= start and @is_rung(next) }
+  claim every value: Int {
+    if value >= start and @is_rung(value) { result is some(next) and next <= value }
+  }
+
+  proof ranks_follow_values(self)
+  proof rank_splits_at(self, start)
+  index = @count_below(start)
+  if index < @size() { @at(index) } else { none }
 }
 
 // Lists the rungs in start..end.
@@ -146,16 +162,9 @@ pub fn Grid.between(self, start: Edge, end: Edge) -> List<Int> {
   }
 
   proof ranks_follow_values(self)
+  proof rank_splits_at(self, start)
+  proof rank_splits_at(self, end)
   (first, last) = (@count_below(start), @count_below(end))
-  prove every value: Int {
-    if @is_rung(value) { (start <= value < end) == (first <= @rank(value) < last) }
-  } by {
-    rank_grows(self, value, start)
-    rank_grows(self, start, value)
-    rank_grows(self, value, end)
-    rank_grows(self, end, value)
-  }
-
   var rungs = List<Int>(), index = first
   while index < last {
     invariant first <= index <= max(first, last) and run.is_rising(rungs)
@@ -187,8 +196,18 @@ pub proof fn ranks_follow_values(grid: Grid) {
   }
 }
 
+// The rungs below a limit are those whose indexes are below its rank.
+pub proof fn rank_splits_at(grid: Grid, limit: Int) {
+  claim every rung: Int {
+    if grid.is_rung(rung) { (rung < limit) == (grid.rank(rung) < grid.rank(limit)) }
+  } by {
+    rank_grows(grid, rung, limit)
+    rank_grows(grid, limit, rung)
+  }
+}
+
 // A higher limit has every rung below it that a lower one has.
-pub proof fn rank_grows(grid: Grid, low: Int, high: Int) {
+proof fn rank_grows(grid: Grid, low: Int, high: Int) {
   decreases max(high - low, 0)
   claim if low <= high { grid.rank(low) <= grid.rank(high) }
   claim if low < high and grid.is_rung(low) { grid.rank(low) < grid.rank(high) }

@@ -45,16 +45,8 @@ fn neighbors(rungs: Grid, target: Target) -> (Count?, Count?) {
 
   floor = Int(target.numerator.floor_div(target.scale))
   reached = rungs.count_below(i128(floor) + 1)
-  prove every rung: Int {
-    if rungs.is_rung(rung) {
-      (target.remainder(rung) >= 0) == (rungs.rank(rung) < reached)
-    }
-  } by {
-    prove (target.remainder(rung) >= 0) == (rung <= floor)
-    grid.rank_grows(rungs, rung, floor + 1)
-    grid.rank_grows(rungs, floor + 1, rung)
-  }
-
+  prove every rung: Int { (target.remainder(rung) >= 0) == (rung <= floor) }
+  proof grid.rank_splits_at(rungs, floor + 1)
   proof grid.ranks_follow_values(rungs)
 
   below: Count? = if reached > 0 { reached - 1 } else { none }

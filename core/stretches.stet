@@ -1,7 +1,7 @@
 // Finds ranges of values over which a grid repeats itself.
 
 import ./grid { Grid }
-import ./run { Edge, Period }
+import ./run { Count, Edge, Period }
 
 pub data Stretch { start: Edge, end: Edge, period: Period } where start + period <= end
 
@@ -13,6 +13,10 @@ pub spec fn Stretch.suits(self, rungs: Grid) -> Bool {
   every value: Int {
     if @start <= value < @end { rungs.is_rung(value) == rungs.is_rung(@fold(value)) }
   }
+}
+
+pub fn Stretch.cycle_size(self, rungs: Grid) -> Count {
+  rungs.count_between(@start, @start + @period)
 }
 
 // The stretch from a value to the end of the run that it's in, or else to the start of the next.
@@ -39,6 +43,16 @@ pub fn rest_of_run(rungs: Grid, start: Edge) -> Stretch {
   }
 
   Stretch { start, end: next.end, period: min(next.period, next.end - start) }
+}
+
+// The stretch that holds just this value if it's a rung, or else goes from it to the next rung.
+pub fn rung_or_gap(rungs: Grid, start: Edge) -> Stretch {
+  require start <= Int.max_value()
+  claim result.start == start
+  claim result.suits(rungs)
+
+  next = rungs.next_from(start) else return Stretch { start, end: grid.past_highest, period: 1 }
+  Stretch { start, end: max(next, start + 1), period: 1 }
 }
 
 // The part that two stretches have in common, with a period that suits both.

@@ -1,0 +1,25 @@
+fn band(last: Int, step: Int) -> Grid {
+  var rungs = Grid.empty()
+  rungs.push_band(0, last + 1, step)
+  rungs
+}
+
+fn stored(rungs: Grid) -> Int { rungs.runs.sum(kept => kept.cycle.size) }
+
+const far = 1_000_000_000_000
+
+expect stored(combine(band(far, 2), band(far, 5), :either)) == 6
+
+test "a few distant rungs don't make a merge list a fine band" {
+  (fine, few) = (band(far, 2), Grid.of([1, 1000, far - 1]))
+  merged = if each(true, false) { combine(fine, few, :either) } else { combine(few, fine, :either) }
+  expect stored(merged) <= 7 and merged.size() == fine.size() + 2
+  expect merged.between(0, 5) == [0, 1, 2, 4]
+  expect merged.between(997, 1003) == [998, 1000, 1002]
+  expect merged.between(far - 4, far + 9) == [far - 4, far - 2, far - 1, far]
+}
+
+test "nor does a very coarse band" {
+  merged = combine(band(far, 2), band(far, far / 10 + 1), :either)
+  expect stored(merged) <= 20 and merged.size() == band(far, 2).size() + 5
+}
