@@ -77,25 +77,48 @@ fn kept_run(left: Grid, right: Grid, keep: Keep, stretch: Stretch) -> Run? {
       == (stretch.start <= value < stretch.end and is_kept(left, right, keep, value))
   }
 
-  cycle = kept_rungs(left, right, keep, stretch.start, stretch.start + stretch.period)
+  cycle_end: Edge = stretch.start + stretch.period
+  cycle = match keep {
+    :either => merged_rungs(left, right, stretch.start, cycle_end)
+    :both => shared_rungs(left, right, stretch.start, cycle_end)
+  }
+
   if cycle.is_empty() { none } else { Run.new(stretch.start, stretch.end, stretch.period, cycle) }
 }
 
-fn kept_rungs(left: Grid, right: Grid, keep: Keep, start: Edge, end: Edge) -> List<Int> {
-  require start <= end
+fn merged_rungs(left: Grid, right: Grid, start: Edge, end: Edge) -> List<Int> {
   claim run.is_rising(result)
   claim every value: Int {
-    result.has(value) == (start <= value < end and is_kept(left, right, keep, value))
+    result.has(value) == (start <= value < end and is_kept(left, right, :either, value))
   }
 
-  if keep is :either {
-    var rungs = left.between(start, end) + right.between(start, end)
-    rungs.sort()
-    rungs.dedup()
-    rungs
-  } else if left.count_between(start, end) <= right.count_between(start, end) {
-    left.between(start, end).filter(rung => right.has(rung))
-  } else {
-    right.between(start, end).filter(rung => left.has(rung))
+  var rungs = left.between(start, end) + right.between(start, end)
+  rungs.sort()
+  rungs.dedup()
+  rungs
+}
+
+// Each grid in turn skips ahead to the other's next rung, so the sparser one sets the pace.
+fn shared_rungs(left: Grid, right: Grid, start: Edge, end: Edge) -> List<Int> {
+  claim run.is_rising(result)
+  claim every value: Int {
+    result.has(value) == (start <= value < end and is_kept(left, right, :both, value))
   }
+
+  var rungs = List<Int>(), from: Edge = start
+  while from < end {
+    decreases end - from
+    invariant start <= from and run.is_rising(rungs)
+    invariant every value: Int {
+      rungs.has(value) == (start <= value < min(from, end) and is_kept(left, right, :both, value))
+    }
+
+    on_left = left.next_from(from) else break
+    on_right = right.next_from(on_left) else break
+    if on_right >= end { break }
+    if on_left == on_right { rungs.push(on_left) }
+    from = max(on_right, i128(on_left) + 1)
+  }
+
+  rungs
 }

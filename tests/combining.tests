@@ -1,6 +1,6 @@
 import ladder { Band, Ladder }
 import ./helpers { Price, Whole, odds, rung, values }
-import ./model { Sketch }
+import ./model { Sketch, Step }
 
 fn band(from: Price, to: Price?, step: Price) -> Ladder<Price> {
   Ladder<Price>.from_bands([Band { from, to, step }])
@@ -38,6 +38,22 @@ test "lists combine at the ends of the type's range" {
   second = Ladder<Whole>.from_list([least, 2, most])
   expect values(first.merge(second)) == [least, 1, 2, most]
   expect first.intersect(second).map(common => values(common)) == [least, most]
+}
+
+test "bands whose steps have no common factor meet at their product" {
+  common = band(0, 1_000_700, 100.07).intersect(band(0, none, 30.01))
+  expect common.map(steps => values(steps)) == [0, 300_310.07, 600_620.14, 900_930.21]
+}
+
+test "a list combines with a band that has no end" (listed: List<Price>, from: Price, step: Step) {
+  spaced = band(from, none, Price.units(step))
+  scattered = Ladder<Price>.from_list(listed + [0])
+  on_both = values(scattered).filter(value => spaced.has(value))
+  expect (spaced.intersect(scattered).map(common => values(common)) else []) == on_both
+
+  merged = spaced.merge(scattered)
+  expect merged.size() == spaced.size() + scattered.size() - on_both.size
+  expect listed.all(value => merged.has(value)) and merged.has(spaced.top().value)
 }
 
 type Change = merge(Sketch) | intersect(Sketch)
