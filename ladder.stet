@@ -284,6 +284,7 @@ fn Ladder.rung_for(self, target: Target, direction: Direction) -> Rung<D> fails 
 
 // The ladder that has every rung of both.
 pub fn Ladder.merge(self, other: Ladder<D>) -> Ladder<D> {
+  claim terminates
   claim every units: Int {
     result.is_rung(units) == (@is_rung(units) or other.is_rung(units))
   }
@@ -294,6 +295,7 @@ pub fn Ladder.merge(self, other: Ladder<D>) -> Ladder<D> {
 
 // The ladder of the rungs that are on both, or none if there aren't any.
 pub fn Ladder.intersect(self, other: Ladder<D>) -> Ladder<D>? {
+  claim terminates
   claim every units: Int {
     (result is some(common) and common.is_rung(units)) == (@is_rung(units) and other.is_rung(units))
   }

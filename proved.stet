@@ -19,6 +19,28 @@ pub fn call_everything(steps: Ladder<Price>, rung: Rung<Price>, price: Price) {
   _ = (steps.merge(rung.ladder), steps.intersect(rung.ladder))
 }
 
+pub proof fn every_rung_is_between_the_ends(steps: Ladder<Price>, value: Price) {
+  require steps.has(value)
+  claim steps.bottom().value <= value <= steps.top().value
+
+  grid.ranks_follow_values(steps.as_grid())
+}
+
+pub proof fn a_value_stays_on_its_ladder(
+  start: Rung<Price>,
+  rungs: i128,
+  value: Price,
+  rate: Rate,
+  way: Direction,
+) {
+  spec steps = start.ladder
+  claim if start.up(rungs) is some(moved) { identical(moved.ladder, steps) }
+  claim if start.down(rungs) is some(moved) { identical(moved.ladder, steps) }
+  claim if steps.rung(value) is some(found) { identical(found.ladder, steps) }
+  claim if steps.snap(value, way) returns snapped { identical(snapped.rung.ladder, steps) }
+  claim if start.times(rate, way) returns snapped { identical(snapped.rung.ladder, steps) }
+}
+
 pub proof fn stepping_back_returns_to_the_start(start: Rung<Price>, rungs: i128) {
   claim if start.up(rungs) is some(moved) { moved.down(rungs)?.value == start.value }
   claim if start.down(rungs) is some(moved) { moved.up(rungs)?.value == start.value }
