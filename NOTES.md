@@ -12,3 +12,12 @@
 5. Snapping never reverses the order of two inputs.
 6. Nothing is lost by a snap: the rung and the remainder add up to exactly my number, sum or product.
 7. A merged ladder has every rung of both and no others, and a ladder of shared rungs has just those on both.
+
+## Other rules
+- Bands may leave gaps, and may be negative. Bands that overlap by more than a shared end, or are out of order, are refused.
+- A pattern's numbers only have to be positive. They needn't be in one decade, and repeats count once, as they do in a list.
+- A pattern is refused if one of its rungs in the range needs more decimal places than the type has.
+- No ladder is empty.
+- A number past an end snaps back to that end, unless the direction points away from the ladder.
+- A sum or a product that's out of the type's range fails with `:overflow`, even if it could snap back to an end.
+- Unbounded ladders can be merged and intersected too, though SPEC.md only asks that of bounded ones.

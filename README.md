@@ -1,2 +1,71 @@
 # ladder
-Numbers that may take only certain values, such as price ticks or preferred sizes.
+Numbers that may take only certain values, such as price ticks or preferred sizes. Build a `Ladder` of the values that are allowed, and then step along it, measure distances in rungs, and snap other numbers onto it. Rungs are in a `Decimal` type of your choice, so everything is exact. For whole numbers, use `Decimal(0)`.
+
+Add it to a project with `stet add PATH/TO/THIS/FOLDER local/ladder`.
+
+```stet
+import local/ladder { Band, Ladder }
+
+type Price = Decimal(2)
+type Rate = Decimal(3)
+
+test "prices move by ticks" {
+  ticks = Ladder<Price>.from_bands([
+    Band { from: 0.01, to: 3, step: 0.01 },
+    Band { from: 3, step: 0.05 },  // This band has no end.
+  ])
+
+  bid = ticks.snap(2.98, :floor).rung
+  ask = ticks.snap(3.12, :ceiling).rung
+  expect ask.value == 3.15 and bid.distance_to(ask) == 5
+  expect bid.up(3)?.value == 3.05
+
+  marked_up = ask.times<Rate>(1.075, :floor)
+  expect marked_up.rung.value == 3.35 and "{marked_up.remainder}" == "0.03625"
+}
+```
+
+demo/main.stet is a whole program to start from. Build it with `stet build demo/main.stet -o tmp/demo`, and run tmp/demo.
+
+## Ladders
+| Call | What it gives |
+|-|-|
+| `Ladder<D>.from_bands(bands)` | Evenly spaced bands, from low to high. Each includes both its ends, so `to` has to be on a step. The last needs no `to`. |
+| `Ladder<D>.from_list(values)` | Just those values, which may be in any order. |
+| `Ladder<D>.from_decades(pattern, from, to)` | A pattern such as `[1, 2, 5]` at each power of ten. `to` can be left out. |
+| `merge(other)` | The ladder with every rung of both. |
+| `intersect(other)` | The ladder of shared rungs, or none if there aren't any. |
+| `has(value)`, `rung(value)` | Whether a value is exactly on a rung, or that `Rung` if it is. |
+| `bottom()`, `top()`, `rung_at(index)`, `size()` | Rungs by position, from 0, and how many there are. |
+| `rungs(from, to)` | An iterator over the rungs in a range. Either bound can be left out. |
+| `snap(value, direction)` | A `rung` and a `remainder`, which add up to the value. |
+| `snap_decimal(value, direction)` | The same for a value of another Decimal type, such as one with more places. |
+
+## Rungs
+A `Rung` has a `value`, an `index` and its `ladder`. Compare rungs by their values.
+
+| Call | What it gives |
+|-|-|
+| `up(n)`, `down(n)` | The rung that's `n` steps away (1 by default), or none if the ladder ends first. |
+| `distance_to(other)` | The steps up to the other rung, negative if it's lower. It fails if that value isn't on this ladder. |
+| `plus(amount, direction)`, `minus(amount, direction)` | The snapped sum or difference. |
+| `times(factor, direction)` | The snapped product. The factor can be of any Decimal type. |
+
+A direction is `:floor` (at or below), `:ceiling` (at or above), `:nearest` (a tie goes to the higher rung) or `:nearest_ties_low`. A snap fails if there's no rung in that direction, or if the number or its remainder is too large for its type.
+
+`times` and `snap_decimal` give the remainder as an `Exact`, which keeps every decimal place. You can print it, and it has `is_zero()`, `to<D>()` (none if that would round), `round<D>(rounding)`, `units()` and `places()`.
+
+## Cost
+A band takes the same memory however many rungs it has. A step or a snap is a few binary searches, and a snap onto ten bands takes about 100 ns. `merge` and `intersect` work out only one cycle of each pair of overlapping bands, so steps of 0.02 and 0.05 merge into six stored rungs, however far they go. Steps with no common factor have a long cycle: 10,000.03 and 10,000.33 need up to two million.
+
+## What's proved
+These hold for all values of a `Decimal(2)`, with factors of `Decimal(4)`. Other types run the same code, and some of those are tested.
+- A ladder has exactly the rungs of its bands, list or pattern, and every `Rung` is on its ladder.
+- Stepping up and back, or down and back, returns to the start, and a single step never skips a rung.
+- A distance is the one number of steps that leads from the first rung to the second.
+- A number, a sum or a product snaps to the nearest rung in the direction asked for, with ties as above. The rung and the remainder add up to it exactly.
+- A snap succeeds if there's a rung in that direction, and nothing is too large for its type.
+- Snapping in one direction never reverses the order of two numbers, or of two products.
+- A merge has just the rungs that are on either ladder, and an intersection just those on both.
+
+These are only tested: which patterns `from_decades` refuses, which error a failure gives, the `rungs` iterator, and printing and converting an `Exact`. Tests also compare stepping, snapping and combining with plain lists and sets.

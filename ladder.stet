@@ -7,6 +7,7 @@ pub module
 
 must only panic explicitly
 
+import decimal
 import ./core/combine
 import ./core/decades
 import ./core/exact
@@ -224,19 +225,19 @@ pub fn Ladder.snap(self, value: D, direction: Direction) -> Snapped<D, D> fails 
   claim if succeeds { total(result) == value.units }
 
   rung = @rung_for(Target { numerator: value.units }, direction)
-  Snapped { rung, remainder: value.checked_sub(rung.value) else fail :overflow }
+  Snapped { rung, remainder: narrow<D>(i128(value.units) - rung.value.units) }
 }
 
 pub fn Rung.plus(self, amount: D, direction: Direction) -> Snapped<D, D> fails SnapError {
   claim if succeeds { total(result) == @value.units + amount.units }
 
-  @ladder.snap(@value.checked_add(amount) else fail :overflow, direction)
+  @ladder.snap(narrow<D>(i128(@value.units) + amount.units), direction)
 }
 
 pub fn Rung.minus(self, amount: D, direction: Direction) -> Snapped<D, D> fails SnapError {
   claim if succeeds { total(result) == @value.units - amount.units }
 
-  @ladder.snap(@value.checked_sub(amount) else fail :overflow, direction)
+  @ladder.snap(narrow<D>(i128(@value.units) - amount.units), direction)
 }
 
 // Snaps the exact product. The remainder has as many places as D and F have between them.
@@ -267,6 +268,12 @@ fn Ladder.snap_product<D: Decimal, F: Decimal>(
   target = Target { numerator: i128(units) * factor.units, scale: units_in_one<F>() }
   rung = @rung_for(target, direction)
   Snapped { rung, remainder: exact.of(target.remainder(rung.value.units), D.places + F.places) }
+}
+
+// Decimal's own methods, such as checked_add, aren't found in a project that has yet to declare a
+// Decimal, and the package couldn't be added to one if it used them.
+fn narrow<D: Decimal>(units: i128) -> D fails SnapError {
+  D.units(Int.of(units) else fail :overflow)
 }
 
 fn units_in_one<D: Decimal>() -> snapping.Scale { Int(10).pow(D.places) }
@@ -306,7 +313,7 @@ pub fn Ladder.intersect(self, other: Ladder<D>) -> Ladder<D>? {
 // Printing
 
 pub Rung<D> is Shown {
-  fn text(self) -> Text { @value.text() }
+  fn text(self) -> Text { decimal.text(@value.units, D.places) }
 }
 
 pub BuildError is Shown {
