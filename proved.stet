@@ -106,7 +106,7 @@ pub proof fn a_rung_in_reach_is_found(
   rung: Price,
 ) {
   require steps.has(rung), allows(way, value.units - rung.units)
-  require -Int.max_value() <= value.units - rung.units <= Int.max_value()
+  require Int.min_value() <= value.units - rung.units <= Int.max_value()
   claim steps.has(steps.snap(value, way).rung.value)
 }
 

@@ -11,6 +11,7 @@ pub spec fn significant(number: Int) -> Int {
 // Returns the number's repeats in low..=high, or none if one of them isn't a whole number.
 pub fn repeats(number: Int, low: Int, high: Int) -> List<Int>? {
   require number > 0, low > 0
+  claim terminates
   claim if result is some(found) {
     every value: Int {
       found.has(value) == (low <= value <= high and significant(value) == significant(number))
@@ -22,6 +23,7 @@ pub fn repeats(number: Int, low: Int, high: Int) -> List<Int>? {
 
   var found = List<Int>(), repeat: i128 = digits
   while repeat <= high {
+    decreases high - repeat
     invariant repeat > 0 and significant(repeat) == digits
     invariant every value: Int {
       found.has(value) == (low <= value <= high and value < repeat and significant(value) == digits)
@@ -46,6 +48,7 @@ fn without_trailing_zeros(number: Int) -> Int {
 
   var digits = number
   while digits % 10 == 0 {
+    decreases digits
     invariant digits > 0 and significant(digits) == significant(number)
 
     digits /= 10
