@@ -75,7 +75,6 @@ pub fn Ladder.from_bands(bands: [Band<D>]) -> Ladder<D> fails BuildError {
   for at, band in bands {
     invariant every earlier in 0..at { is_sound(bands, earlier) }
     invariant built.end() <= if at == 0 { grid.lowest } else { just_past(bands[at - 1].to) }
-    invariant at == 0 or built.is_rung(bands[0].from.units)
     invariant every units: Int {
       built.is_rung(units) == any earlier in 0..at { bands[earlier].is_rung(units) }
     }

@@ -64,8 +64,6 @@ pub proof fn a_step_skips_no_rung(start: Rung<Price>, other: Price) {
 pub proof fn a_move_is_that_many_single_steps(start: Rung<Price>, rungs: i128) {
   require rungs > 0
   claim start.up(rungs)?.value == start.up(rungs - 1)?.up()?.value
-
-  grid.ranks_follow_values(start.ladder.as_grid())
 }
 
 pub proof fn only_the_distance_leads_there(start: Rung<Price>, target: Rung<Price>, rungs: i128) {

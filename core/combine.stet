@@ -28,6 +28,8 @@ pub fn combine(left: Grid, right: Grid, keep: Keep) -> Grid {
   while start <= Int.max_value() {
     decreases grid.past_highest - start
     invariant combined.end() <= start
+
+    // The answer is complete below the start, and has nothing else yet.
     invariant every value: Int {
       combined.is_rung(value) == (value < start and is_kept(left, right, keep, value))
     }
@@ -56,8 +58,10 @@ fn common_stretch(left: Grid, right: Grid, keep: Keep, start: Edge) -> Stretch {
   }
 
   common = stretches.overlap(first, second)
+
+  // A grid that repeats with one period repeats with any multiple of it.
   proof stretches.still_repeats(left, first, common)
-  proof stretches.still_repeats(right, second, common)
+  proof stretches.still_repeats(right, second, common)  // The same goes for the other grid.
   common
 }
 

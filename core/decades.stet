@@ -31,8 +31,6 @@ pub fn repeats(number: Int, low: Int, high: Int) -> List<Int>? {
 
     prove every value: Int {
       if repeat < value < repeat * 10 { significant(value) != digits }
-    } by {
-      one_repeat_in_a_decade(repeat, value)
     }
 
     if repeat >= low { found.push(Int(repeat)) }
@@ -49,7 +47,6 @@ fn without_trailing_zeros(number: Int) -> Int {
   var digits = number
   while digits % 10 == 0 {
     decreases digits
-    invariant digits > 0 and significant(digits) == significant(number)
 
     digits /= 10
   }
@@ -67,12 +64,4 @@ fn has_fraction_between(digits: Int, low: Int, high: Int) -> Bool {
   }
 
   false
-}
-
-proof fn one_repeat_in_a_decade(low: Int, high: Int) {
-  require 0 < low < high < low * 10
-  decreases high
-  claim significant(low) != significant(high)
-
-  if low % 10 == 0 and high % 10 == 0 { one_repeat_in_a_decade(low / 10, high / 10) }
 }

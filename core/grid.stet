@@ -40,6 +40,9 @@ pub fn Grid.of(values: [Int]) -> Grid {
 
   var grid = Grid.empty(), rungs = values.sorted()
   rungs.dedup()
+
+  // The claim takes a long search without this step.
+  prove every value: Int { rungs.has(value) == values.has(value) }
   if rungs.is_empty() { return grid }
 
   start: Edge = rungs[0]
@@ -75,12 +78,7 @@ pub fn Grid.push_band(edit self, first: Int, end: Edge, step: Int) {
   start: i128 = if first < @end() { first + step } else { first }
   if start >= end { return }
 
-  run = Run.new(start, end, step, [Int(start)])
-  prove every value: Int {
-    if value >= start { (value - start) % step == (value - first) % step }
-  }
-
-  @push(run)
+  @push(Run.new(start, end, step, [Int(start)]))
 }
 
 pub fn Grid.size(self) -> Count {
@@ -99,8 +97,6 @@ pub fn Grid.is_empty(self) -> Bool {
 
   prove every value: Int {
     if @is_rung(value) { @size() > 0 }
-  } by {
-    rank_is_at_most_size(self, value + 1)
   }
 
   @size() == 0
@@ -111,7 +107,6 @@ pub fn Grid.count_below(self, limit: Edge) -> Count {
 
   started = @runs.partition_point(run => run.start < limit)
   proof rank_by_runs(self, started, limit)
-  proof rank_is_at_most_size(self, limit)
   if started == 0 { return 0 }
 
   run = @runs[started - 1]
@@ -137,7 +132,6 @@ pub fn Grid.has(self, value: Int) -> Bool {
 pub fn Grid.count_between(self, start: Edge, end: Edge) -> Count {
   require start <= end
 
-  proof rank_grows(self, start, end)
   @count_below(end) - @count_below(start)
 }
 
@@ -185,14 +179,10 @@ pub proof fn ranks_follow_values(grid: Grid) {
     every high: Int {
       if grid.is_rung(low) and low < high { grid.rank(low) < grid.rank(high) }
     }
-  } by {
-    rank_grows(grid, low, high)
   }
 
   claim every rung: Int {
     if grid.is_rung(rung) { grid.rank(rung) < grid.size() }
-  } by {
-    rank_is_at_most_size(grid, rung + 1)
   }
 }
 
@@ -200,28 +190,6 @@ pub proof fn ranks_follow_values(grid: Grid) {
 pub proof fn rank_splits_at(grid: Grid, limit: Int) {
   claim every rung: Int {
     if grid.is_rung(rung) { (rung < limit) == (grid.rank(rung) < grid.rank(limit)) }
-  } by {
-    rank_grows(grid, rung, limit)
-    rank_grows(grid, limit, rung)
-  }
-}
-
-// A higher limit has every rung below it that a lower one has.
-proof fn rank_grows(grid: Grid, low: Int, high: Int) {
-  decreases max(high - low, 0)
-  claim if low <= high { grid.rank(low) <= grid.rank(high) }
-  claim if low < high and grid.is_rung(low) { grid.rank(low) < grid.rank(high) }
-
-  if low < high { rank_grows(grid, low, high - 1) }
-}
-
-proof fn rank_is_at_most_size(grid: Grid, limit: Int) {
-  claim grid.rank(limit) <= grid.rank(grid.end())
-
-  rank_grows(grid, limit, grid.end())
-  if limit > grid.end() {
-    rank_by_runs(grid, grid.runs.size, limit)
-    rank_by_runs(grid, grid.runs.size, grid.end())
   }
 }
 
@@ -242,7 +210,6 @@ proof fn rank_by_runs(grid: Grid, started: Int, limit: Int) {
   if started > 0 and limit == grid.runs[started - 1].start {
     rank_by_runs(grid, started - 1, limit)
   } else if limit > lowest {
-    prove grid.is_rung(limit - 1) == (started > 0 and grid.runs[started - 1].has(limit - 1))
     rank_by_runs(grid, started, limit - 1)
   }
 }

@@ -74,6 +74,7 @@ pub fn Run.at(self, index: Count) -> Int {
   Int(laps * @period + @cycle[place])
 }
 
+// Each whole lap has a cycle's rungs, and the last lap has the `partial` that are below `rest`.
 proof fn rank_by_laps(run: Run, laps: Int, rest: Int, partial: Int) {
   require laps >= 0, run.start <= rest <= run.start + run.period
   require laps * run.period + rest <= run.end
@@ -84,15 +85,14 @@ proof fn rank_by_laps(run: Run, laps: Int, rest: Int, partial: Int) {
   claim run.rank(laps * run.period + rest) == laps * run.cycle.size + partial
 
   if rest > run.start {
-    remainder_of_laps(laps, run.period, rest - 1 - run.start)
     is_rung = partial > 0 and run.cycle[partial - 1] == rest - 1
-    prove run.cycle.has(rest - 1) == is_rung
     rank_by_laps(run, laps, rest - 1, if is_rung { partial - 1 } else { partial })
   } else if laps > 0 {
     rank_by_laps(run, laps - 1, run.start + run.period, run.cycle.size)
   }
 }
 
+// A rung of the cycle comes round again on each lap, until the run has no rungs left.
 proof fn rung_by_laps(run: Run, laps: Int, place: Int) {
   require laps >= 0, 0 <= place < run.cycle.size
   require laps * run.cycle.size + place < run.rank(run.end)
@@ -103,13 +103,5 @@ proof fn rung_by_laps(run: Run, laps: Int, place: Int) {
   rest = run.end - all_laps * run.period
   partial = run.cycle.find_where(rung => rung >= rest) else run.cycle.size
   rank_by_laps(run, all_laps, rest, partial)
-  prove laps <= all_laps
-  prove laps * run.period + run.cycle[place] < run.end by { cases laps == all_laps }
   rank_by_laps(run, laps, run.cycle[place], place)
-  remainder_of_laps(laps, run.period, run.cycle[place] - run.start)
-}
-
-pub proof fn remainder_of_laps(laps: Int, period: Int, rest: Int) {
-  require laps >= 0, 0 <= rest < period
-  claim (laps * period + rest) % period == rest
 }

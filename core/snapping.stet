@@ -94,7 +94,5 @@ pub proof fn best_keeps_order(rungs: Grid, low: Target, high: Target, direction:
         first <= second
       }
     }
-  } by {
-    cases direction
   }
 }

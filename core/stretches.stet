@@ -29,19 +29,6 @@ pub fn rest_of_run(rungs: Grid, start: Edge) -> Stretch {
   next = rungs.runs.get(ended) else return Stretch { start, end: grid.past_highest, period: 1 }
   if start < next.start { return Stretch { start, end: next.start, period: 1 } }
 
-  prove every value: Int {
-    if start <= value < next.end { rungs.is_rung(value) == next.has(value) }
-  }
-
-  prove every value: Int {
-    if start <= value {
-      (start - next.start + (value - start) % next.period) % next.period
-        == (value - next.start) % next.period
-    }
-  } by {
-    remainder_of_sum(start - next.start, value - start, next.period)
-  }
-
   Stretch { start, end: next.end, period: min(next.period, next.end - start) }
 }
 
@@ -80,7 +67,6 @@ fn common_multiple(a: Int, b: Int) -> i128 {
   claim result % a == 0 and result % b == 0
 
   divisor = a.gcd(b)
-  prove (a / divisor) * b == (b / divisor) * a
   i128(a / divisor) * b
 }
 
@@ -106,15 +92,4 @@ pub proof fn still_repeats(rungs: Grid, whole: Stretch, part: Stretch) {
 proof fn remainder_of_remainder(number: Int, multiple: Int, divisor: Int) {
   require number >= 0, multiple > 0, divisor > 0, multiple % divisor == 0
   claim number % multiple % divisor == number % divisor
-
-  laps = number / multiple * (multiple / divisor) + number % multiple / divisor
-  run.remainder_of_laps(laps, divisor, number % multiple % divisor)
-}
-
-proof fn remainder_of_sum(a: Int, b: Int, divisor: Int) {
-  require a >= 0, b >= 0, divisor > 0
-  claim (a + b % divisor) % divisor == (a + b) % divisor
-
-  reduced = a + b % divisor
-  run.remainder_of_laps(b / divisor + reduced / divisor, divisor, reduced % divisor)
 }
