@@ -3,7 +3,7 @@
 
 import ./core/grid
 import ./core/snapping { Target }
-import ./ladder { Band, Direction, Exact, Ladder, Rung, Snapped }
+import ./ladder { Band, Direction, Exact, Ladder, Rung, SnapError, Snapped }
 
 pub type Price = Decimal(2)
 pub type Rate = Decimal(4)
@@ -89,6 +89,14 @@ spec fn prefers(way: Direction, remainder: Int, other: Int) -> Bool {
   max(remainder, -remainder) <= max(other, -other)
 }
 
+// Whether a Decimal can hold this many units.
+spec fn fits(units: Int) -> Bool { Int.min_value() <= units <= Int.max_value() }
+
+// Whether a number could snap to this rung, were there no nearer one.
+spec fn is_in_reach(units: Int, rung: Price, way: Direction) -> Bool {
+  fits(units) and fits(units - rung.units) and allows(way, units - rung.units)
+}
+
 pub proof fn no_rung_is_nearer(steps: Ladder<Price>, value: Price, way: Direction, other: Price) {
   require steps.has(other)
   claim if steps.snap(value, way) returns snapped {
@@ -103,8 +111,7 @@ pub proof fn a_rung_in_reach_is_found(
   way: Direction,
   rung: Price,
 ) {
-  require steps.has(rung), allows(way, value.units - rung.units)
-  require Int.min_value() <= value.units - rung.units <= Int.max_value()
+  require steps.has(rung), is_in_reach(value.units, rung, way)
   claim steps.has(steps.snap(value, way).rung.value)
 }
 
@@ -119,12 +126,66 @@ pub proof fn snapping_keeps_order(steps: Ladder<Price>, low: Price, high: Price,
   snapping.best_keeps_order(steps.as_grid(), lower, higher, way)
 }
 
-pub proof fn a_sum_is_snapped(start: Rung<Price>, amount: Price, total: Price, way: Direction) {
-  claim if start.ladder.snap(total, way) returns snapped {
-    (total.units != start.value.units + amount.units or identical(start.plus(amount, way), snapped))
-      and (total.units != start.value.units - amount.units
-        or identical(start.minus(amount, way), snapped))
+pub proof fn a_sum_is_snapped(start: Rung<Price>, amount: Price, way: Direction, other: Price) {
+  require start.ladder.has(other)
+
+  spec sum = start.value.units + amount.units
+  claim if start.plus(amount, way) returns snapped {
+    prefers(way, sum - snapped.rung.value.units, sum - other.units)
   }
+
+  claim if is_in_reach(sum, other, way) { start.plus(amount, way) succeeds }
+  claim if not fits(sum) { start.plus(amount, way) fails :overflow }
+}
+
+pub proof fn a_difference_is_snapped(
+  start: Rung<Price>,
+  amount: Price,
+  way: Direction,
+  other: Price,
+) {
+  require start.ladder.has(other)
+
+  spec difference = start.value.units - amount.units
+  claim if start.minus(amount, way) returns snapped {
+    prefers(way, difference - snapped.rung.value.units, difference - other.units)
+  }
+
+  claim if is_in_reach(difference, other, way) { start.minus(amount, way) succeeds }
+  claim if not fits(difference) { start.minus(amount, way) fails :overflow }
+}
+
+pub proof fn a_sum_ends_as_a_snap_does(
+  start: Rung<Price>,
+  amount: Price,
+  total: Price,
+  way: Direction,
+  error: SnapError,
+) {
+  spec is_sum = total.units == start.value.units + amount.units
+  spec is_difference = total.units == start.value.units - amount.units
+  claim if start.ladder.snap(total, way) returns snapped {
+    (not is_sum or identical(start.plus(amount, way), snapped))
+      and (not is_difference or identical(start.minus(amount, way), snapped))
+  }
+
+  claim if start.ladder.snap(total, way) fails error {
+    (not is_sum or start.plus(amount, way) fails error)
+      and (not is_difference or start.minus(amount, way) fails error)
+  }
+}
+
+// Someone who asks for "at most" never gets more, and for "at least" never gets less. This shares
+// no terms with the rules above, so a slip in one of those can't hide the harm.
+pub proof fn a_limit_is_never_crossed(start: Rung<Price>, amount: Price) {
+  spec sum = start.value + amount
+  spec difference = start.value - amount
+  claim if start.ladder.snap(amount, :floor) returns snapped { snapped.rung.value <= amount }
+  claim if start.ladder.snap(amount, :ceiling) returns snapped { snapped.rung.value >= amount }
+  claim if start.plus(amount, :floor) returns snapped { snapped.rung.value <= sum }
+  claim if start.plus(amount, :ceiling) returns snapped { snapped.rung.value >= sum }
+  claim if start.minus(amount, :floor) returns snapped { snapped.rung.value <= difference }
+  claim if start.minus(amount, :ceiling) returns snapped { snapped.rung.value >= difference }
 }
 
 // The rest count in millionths, as a Price times a Rate does.

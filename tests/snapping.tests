@@ -24,6 +24,18 @@ test "a number past an end snaps back to it, but can't snap further out" {
   expect snapped(1, :floor) fails :no_rung_below
 }
 
+test "a sum or a difference past an end can't snap further out either" {
+  (bottom, top) = (odds().bottom(), odds().top())
+  expect top.plus(0.01, :floor).rung.value == 1000 and top.minus(-0.01, :floor).rung.value == 1000
+  expect top.plus(0.01, :ceiling) fails :no_rung_above
+  expect top.minus(-0.01, :ceiling) fails :no_rung_above
+
+  expect bottom.plus(-0.01, :ceiling).rung.value == 1.01
+  expect bottom.minus(0.01, :ceiling).rung.value == 1.01
+  expect bottom.plus(-0.01, :floor) fails :no_rung_below
+  expect bottom.minus(0.01, :floor) fails :no_rung_below
+}
+
 test "a sum or a remainder that's too large for its type is refused" {
   endless = Ladder<Price>.from_bands([Band { from: 1, step: 1 }])
   smallest = Price.units(Int.min_value())
