@@ -1,0 +1,24 @@
+import ladder { BuildError, NotOnLadder, SnapError }
+
+fn build_message(error: BuildError) -> Text { "{error}" }
+
+test build_message {
+  :no_rungs                => "a ladder needs at least one rung"
+  :step_not_positive(0)    => "the band at index 0 needs a step that's more than 0"
+  :backward_band(1)        => "the band at index 1 ends below its start"
+  :uneven_band(2)          => "the band at index 2 doesn't end on one of its steps"
+  :overlapping_band(3)     => "the band at index 3 starts before the previous one ends"
+  :start_not_positive      => "a ladder of decades has to start above 0"
+  :pattern_not_positive(4) => "the pattern's number at index 4 has to be more than 0"
+  :too_many_places(5)      => "a repeat of the number at index 5 has too many decimal places"
+}
+
+fn snap_message(error: SnapError) -> Text { "{error}" }
+
+test snap_message {
+  :no_rung_below => "the number is below the bottom rung"
+  :no_rung_above => "the number is above the top rung"
+  :overflow      => "the number or its remainder is too large for the ladder's type"
+}
+
+expect "{NotOnLadder {}}" == "the other value isn't on this ladder"
