@@ -185,15 +185,38 @@ fn Ladder.at(self, index: i128) -> Rung<D> {
 
 // Goes through some of a ladder's rungs from low to high, making each only when it's needed.
 pub type Rungs<D: Decimal> { ladder: Ladder<D>, index: i128, end: i128 }
+  claim @index >= 0
 
 // The rungs in from..=to, which needn't be rungs themselves. Either bound can be left out.
 pub fn Ladder.rungs(self, from: D? = none, to: D? = none) -> Rungs<D> {
+  claim identical(result.source(), self)
+  claim every units: Int {
+    result.is_ahead(units) == (@is_rung(units) and is_within(units, from, to))
+  }
+
   start = from?.units else Int.min_value()
+  proof grid.rank_splits_at(@grid.value, start)
+  proof grid.rank_splits_at(@grid.value, just_past(to))
   Rungs { ladder: self, index: @grid.count_below(start), end: @grid.count_below(just_past(to)) }
 }
 
 pub Rungs<D> is Iterator {
   fn next(edit self) -> Rung<D>? {
+    claim identical(@source(), (old self).source())
+    claim if result is some(rung) {
+      identical(rung.ladder, @source()) and (old self).is_ahead(rung.value.units)
+    }
+
+    // It gives the lowest rung that's ahead, and stops only when there are none.
+    claim every units: Int {
+      if (old self).is_ahead(units) { result is some(rung) and rung.value.units <= units }
+    }
+
+    claim every units: Int {
+      @is_ahead(units) == ((old self).is_ahead(units) and result?.value.units != units)
+    }
+
+    proof grid.ranks_follow_values(@ladder.grid.value)
     if @index >= @end { return none }
     @index += 1
     @ladder.rung_at(@index - 1)
@@ -351,6 +374,13 @@ pub spec fn Ladder.is_rung(self, units: Int) -> Bool { @grid.is_rung(units) }
 // How many rungs are below a number.
 pub spec fn Ladder.rank(self, units: Int) -> Int { @grid.rank(units) }
 
+pub spec fn Rungs.source(self) -> Ladder<D> { @ladder }
+
+// Whether a number is a rung that the iterator has yet to give.
+pub spec fn Rungs.is_ahead(self, units: Int) -> Bool {
+  @ladder.is_rung(units) and @index <= @ladder.rank(units) < @end
+}
+
 pub spec fn total<D: Decimal>(snapped: Snapped<D, D>) -> Int {
   snapped.rung.value.units + snapped.remainder.units
 }
@@ -359,8 +389,9 @@ pub spec fn Band.is_rung(self, units: Int) -> Bool {
   @step.units > 0 and is_within(units, @from, @to) and (units - @from.units) % @step.units == 0
 }
 
-pub spec fn is_within<D: Decimal>(units: Int, from: D, to: D?) -> Bool {
-  from.units <= units and if to is some(last) { units <= last.units } else { true }
+pub spec fn is_within<D: Decimal>(units: Int, from: D?, to: D?) -> Bool {
+  not (from is some(first) and units < first.units)
+    and not (to is some(last) and units > last.units)
 }
 
 // Whether a number differs from one of the pattern's by a power of ten.

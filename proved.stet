@@ -26,6 +26,16 @@ pub proof fn every_rung_is_between_the_ends(steps: Ladder<Price>, value: Price) 
   grid.ranks_follow_values(steps.as_grid())
 }
 
+pub proof fn the_size_counts_from_end_to_end(steps: Ladder<Price>) {
+  claim steps.size() == steps.bottom().distance_to(steps.top()) + 1
+}
+
+// Whether a rung's value is on this ladder, and its later steps will be too.
+spec fn is_on(rung: Rung<Price>, steps: Ladder<Price>) -> Bool {
+  steps.is_rung(rung.value.units) and identical(rung.ladder, steps)
+}
+
+// The only other way to get a Rung is from `rungs`, whose own claims say the same.
 pub proof fn a_value_stays_on_its_ladder(
   start: Rung<Price>,
   rungs: i128,
@@ -34,11 +44,16 @@ pub proof fn a_value_stays_on_its_ladder(
   way: Direction,
 ) {
   spec steps = start.ladder
-  claim if start.up(rungs) is some(moved) { identical(moved.ladder, steps) }
-  claim if start.down(rungs) is some(moved) { identical(moved.ladder, steps) }
-  claim if steps.rung(value) is some(found) { identical(found.ladder, steps) }
-  claim if steps.snap(value, way) returns snapped { identical(snapped.rung.ladder, steps) }
-  claim if start.times(rate, way) returns snapped { identical(snapped.rung.ladder, steps) }
+  claim is_on(steps.bottom(), steps) and is_on(steps.top(), steps)
+  claim if steps.rung(value) is some(found) { is_on(found, steps) }
+  claim if steps.rung_at(rungs) is some(found) { is_on(found, steps) }
+  claim if start.up(rungs) is some(moved) { is_on(moved, steps) }
+  claim if start.down(rungs) is some(moved) { is_on(moved, steps) }
+  claim if steps.snap(value, way) returns snapped { is_on(snapped.rung, steps) }
+  claim if steps.snap_decimal(rate, way) returns snapped { is_on(snapped.rung, steps) }
+  claim if start.plus(value, way) returns snapped { is_on(snapped.rung, steps) }
+  claim if start.minus(value, way) returns snapped { is_on(snapped.rung, steps) }
+  claim if start.times(rate, way) returns snapped { is_on(snapped.rung, steps) }
 }
 
 pub proof fn stepping_back_returns_to_the_start(start: Rung<Price>, rungs: i128) {

@@ -1,5 +1,6 @@
 import ladder { Ladder, NotOnLadder }
 import ./helpers { Price, rung, values }
+import ./model { Sketch, Small }
 
 fn sizes() -> Ladder<Price> { Ladder<Price>.from_list([2.5, -1, 0.25, 10, 2.5]) }
 
@@ -18,6 +19,18 @@ test "a range of rungs includes its bounds" {
   expect sizes().rungs(from: 0.26).map(found => found.index) == [2, 3]
   expect sizes().rungs(to: 0).map(found => found.value) == [-1]
   expect sizes().rungs(3, each(9, 0)).count() == 0
+}
+
+test "a range matches a filter of every rung" (sketch: Sketch, from: Small?, to: Small?) {
+  found =
+    sketch.ladder().rungs(from.map(low => Price.units(low)), to.map(high => Price.units(high)))
+  expected = sketch.rungs().filter(units => (from else units) <= units <= (to else units))
+  expect found.map(listed => listed.value.units) == expected
+}
+
+test "a rung from a range can step out of it" {
+  only = try sizes().rungs(0.25, 0.25).first()
+  expect only.down()?.value == -1 and only.up(2)?.value == 10
 }
 
 test "a step past either end gives none" {
