@@ -39,7 +39,7 @@ pub fn Sketch.rungs(self) -> List<Int> {
   rungs
 }
 
-pub fn snap(rungs: [Int], number: Int, direction: Direction) -> Int? {
+pub fn snap(rungs: [i128], number: i128, direction: Direction) -> i128? {
   match direction {
     :floor => rungs.filter(rung => rung <= number).max()
     :ceiling => rungs.filter(rung => rung >= number).min()

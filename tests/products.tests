@@ -36,7 +36,7 @@ test "a product that's too large for the ladder's type is refused" {
 
 test "a product matches a search of every rung" (sketch: Sketch, tenths: Small, way: Direction) {
   steps = sketch.ladder()
-  thousandths = sketch.rungs().map(units => units * 10)
+  thousandths = sketch.rungs().map(units => i128(units) * 10)
   for units in sketch.rungs() {
     start = rung(steps, Price.units(units))
     if model.snap(thousandths, units * tenths, way) is some(expected) {

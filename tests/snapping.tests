@@ -48,9 +48,10 @@ test "a sum or a remainder that's too large for its type is refused" {
 test "snapping matches a search of every rung" (sketch: Sketch, direction: Direction) {
   steps = sketch.ladder()
   rungs = sketch.rungs()
+  wide_rungs = rungs.map(units => i128(units))
   for units in rungs[0] - 3..=rungs[rungs.size - 1] + 3 {
     value = Price.units(units)
-    if model.snap(rungs, units, direction) is some(expected) {
+    if model.snap(wide_rungs, units, direction) is some(expected) {
       found = steps.snap(value, direction)
       expect found.rung.value.units == expected and found.remainder.units == units - expected
     } else if direction is :floor {
