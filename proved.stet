@@ -1,46 +1,37 @@
-// The rules that compare several calls, stated in terms of the package's public functions. Generic
-// code is proved for the types that it's given, which here are Price and Rate.
+// The rules that compare several calls, stated in terms of the package's public functions. D is a
+// ladder's type, and F is that of a factor or of a number that's given to snap_decimal.
+//
+// A generic rule is only proved for the types that it's used with, so add each new one to
+// proofs/types.stet.
+
+part proofs/types
 
 import ./core/grid
 import ./core/snapping { Target }
 import ./ladder { Band, Direction, Exact, Ladder, Rung, SnapError, Snapped }
 
-pub type Price = Decimal(2)
-pub type Rate = Decimal(4)
-
-// A generic function's own claims are only proved if some code calls it, which is all this is for.
-pub fn call_everything(steps: Ladder<Price>, rung: Rung<Price>, price: Price) {
-  _ = Ladder<Price>.from_list([price])
-  _ = Ladder<Price>.from_decades([price], price)
-  _ = Ladder<Price>.from_bands([Band { from: price, step: price }])
-  _ = (steps.rung(price), steps.bottom(), steps.top(), steps.rungs().first())
-  _ = (rung.up(), rung.down(), rung.distance_to(rung))
-  _ = (rung.plus(price, :nearest), rung.minus(price, :nearest))
-  _ = (steps.merge(rung.ladder), steps.intersect(rung.ladder))
-}
-
-pub proof fn every_rung_is_between_the_ends(steps: Ladder<Price>, value: Price) {
+pub proof fn every_rung_is_between_the_ends<D: Decimal>(steps: Ladder<D>, value: D) {
   require steps.has(value)
   claim steps.bottom().value <= value <= steps.top().value
 
   grid.ranks_follow_values(steps.as_grid())
 }
 
-pub proof fn the_size_counts_from_end_to_end(steps: Ladder<Price>) {
+pub proof fn the_size_counts_from_end_to_end<D: Decimal>(steps: Ladder<D>) {
   claim steps.size() == steps.bottom().distance_to(steps.top()) + 1
 }
 
 // Whether a rung's value is on this ladder, and its later steps will be too.
-spec fn is_on(rung: Rung<Price>, steps: Ladder<Price>) -> Bool {
+spec fn is_on<D: Decimal>(rung: Rung<D>, steps: Ladder<D>) -> Bool {
   steps.is_rung(rung.value.units) and identical(rung.ladder, steps)
 }
 
 // The only other way to get a Rung is from `rungs`, whose own claims say the same.
-pub proof fn a_value_stays_on_its_ladder(
-  start: Rung<Price>,
+pub proof fn a_value_stays_on_its_ladder<D: Decimal, F: Decimal>(
+  start: Rung<D>,
   rungs: i128,
-  value: Price,
-  rate: Rate,
+  value: D,
+  number: F,
   way: Direction,
 ) {
   spec steps = start.ladder
@@ -50,20 +41,20 @@ pub proof fn a_value_stays_on_its_ladder(
   claim if start.up(rungs) is some(moved) { is_on(moved, steps) }
   claim if start.down(rungs) is some(moved) { is_on(moved, steps) }
   claim if steps.snap(value, way) returns snapped { is_on(snapped.rung, steps) }
-  claim if steps.snap_decimal(rate, way) returns snapped { is_on(snapped.rung, steps) }
+  claim if steps.snap_decimal(number, way) returns snapped { is_on(snapped.rung, steps) }
   claim if start.plus(value, way) returns snapped { is_on(snapped.rung, steps) }
   claim if start.minus(value, way) returns snapped { is_on(snapped.rung, steps) }
-  claim if start.times(rate, way) returns snapped { is_on(snapped.rung, steps) }
+  claim if start.times(number, way) returns snapped { is_on(snapped.rung, steps) }
 }
 
-pub proof fn stepping_back_returns_to_the_start(start: Rung<Price>, rungs: i128) {
+pub proof fn stepping_back_returns_to_the_start<D: Decimal>(start: Rung<D>, rungs: i128) {
   claim if start.up(rungs) is some(moved) { moved.down(rungs)?.value == start.value }
   claim if start.down(rungs) is some(moved) { moved.up(rungs)?.value == start.value }
 
   grid.ranks_follow_values(start.ladder.as_grid())
 }
 
-pub proof fn a_step_skips_no_rung(start: Rung<Price>, other: Price) {
+pub proof fn a_step_skips_no_rung<D: Decimal>(start: Rung<D>, other: D) {
   require start.ladder.has(other)
   claim if other > start.value {
     start.up() is some(next) and start.value < next.value <= other
@@ -76,12 +67,16 @@ pub proof fn a_step_skips_no_rung(start: Rung<Price>, other: Price) {
   grid.ranks_follow_values(start.ladder.as_grid())
 }
 
-pub proof fn a_move_is_that_many_single_steps(start: Rung<Price>, rungs: i128) {
+pub proof fn a_move_is_that_many_single_steps<D: Decimal>(start: Rung<D>, rungs: i128) {
   require rungs > 0
   claim start.up(rungs)?.value == start.up(rungs - 1)?.up()?.value
 }
 
-pub proof fn only_the_distance_leads_there(start: Rung<Price>, target: Rung<Price>, rungs: i128) {
+pub proof fn only_the_distance_leads_there<D: Decimal>(
+  start: Rung<D>,
+  target: Rung<D>,
+  rungs: i128,
+) {
   require start.ladder.has(target.value)
   claim (start.up(rungs)?.value == target.value) == (rungs == start.distance_to(target))
 
@@ -108,11 +103,11 @@ spec fn prefers(way: Direction, remainder: Int, other: Int) -> Bool {
 spec fn fits(units: Int) -> Bool { Int.min_value() <= units <= Int.max_value() }
 
 // Whether a number could snap to this rung, were there no nearer one.
-spec fn is_in_reach(units: Int, rung: Price, way: Direction) -> Bool {
+spec fn is_in_reach<D: Decimal>(units: Int, rung: D, way: Direction) -> Bool {
   fits(units) and fits(units - rung.units) and allows(way, units - rung.units)
 }
 
-pub proof fn no_rung_is_nearer(steps: Ladder<Price>, value: Price, way: Direction, other: Price) {
+pub proof fn no_rung_is_nearer<D: Decimal>(steps: Ladder<D>, value: D, way: Direction, other: D) {
   require steps.has(other)
   claim if steps.snap(value, way) returns snapped {
     steps.has(snapped.rung.value)
@@ -120,17 +115,17 @@ pub proof fn no_rung_is_nearer(steps: Ladder<Price>, value: Price, way: Directio
   }
 }
 
-pub proof fn a_rung_in_reach_is_found(
-  steps: Ladder<Price>,
-  value: Price,
+pub proof fn a_rung_in_reach_is_found<D: Decimal>(
+  steps: Ladder<D>,
+  value: D,
   way: Direction,
-  rung: Price,
+  rung: D,
 ) {
   require steps.has(rung), is_in_reach(value.units, rung, way)
   claim steps.has(steps.snap(value, way).rung.value)
 }
 
-pub proof fn snapping_keeps_order(steps: Ladder<Price>, low: Price, high: Price, way: Direction) {
+pub proof fn snapping_keeps_order<D: Decimal>(steps: Ladder<D>, low: D, high: D, way: Direction) {
   require low <= high
   claim if steps.snap(low, way) returns first and steps.snap(high, way) returns second {
     first.rung.value <= second.rung.value
@@ -141,7 +136,7 @@ pub proof fn snapping_keeps_order(steps: Ladder<Price>, low: Price, high: Price,
   snapping.best_keeps_order(steps.as_grid(), lower, higher, way)
 }
 
-pub proof fn a_sum_is_snapped(start: Rung<Price>, amount: Price, way: Direction, other: Price) {
+pub proof fn a_sum_is_snapped<D: Decimal>(start: Rung<D>, amount: D, way: Direction, other: D) {
   require start.ladder.has(other)
 
   spec sum = start.value.units + amount.units
@@ -153,11 +148,11 @@ pub proof fn a_sum_is_snapped(start: Rung<Price>, amount: Price, way: Direction,
   claim if not fits(sum) { start.plus(amount, way) fails :overflow }
 }
 
-pub proof fn a_difference_is_snapped(
-  start: Rung<Price>,
-  amount: Price,
+pub proof fn a_difference_is_snapped<D: Decimal>(
+  start: Rung<D>,
+  amount: D,
   way: Direction,
-  other: Price,
+  other: D,
 ) {
   require start.ladder.has(other)
 
@@ -170,10 +165,10 @@ pub proof fn a_difference_is_snapped(
   claim if not fits(difference) { start.minus(amount, way) fails :overflow }
 }
 
-pub proof fn a_sum_ends_as_a_snap_does(
-  start: Rung<Price>,
-  amount: Price,
-  total: Price,
+pub proof fn a_sum_ends_as_a_snap_does<D: Decimal>(
+  start: Rung<D>,
+  amount: D,
+  total: D,
   way: Direction,
   error: SnapError,
 ) {
@@ -192,7 +187,7 @@ pub proof fn a_sum_ends_as_a_snap_does(
 
 // Someone who asks for "at most" never gets more, and for "at least" never gets less. This shares
 // no terms with the rules above, so a slip in one of those can't hide the harm.
-pub proof fn a_limit_is_never_crossed(start: Rung<Price>, amount: Price) {
+pub proof fn a_limit_is_never_crossed<D: Decimal>(start: Rung<D>, amount: D) {
   spec sum = start.value + amount
   spec difference = start.value - amount
   claim if start.ladder.snap(amount, :floor) returns snapped { snapped.rung.value <= amount }
@@ -203,69 +198,92 @@ pub proof fn a_limit_is_never_crossed(start: Rung<Price>, amount: Price) {
   claim if start.minus(amount, :ceiling) returns snapped { snapped.rung.value >= difference }
 }
 
-// The rest count in millionths, as a Price times a Rate does.
-spec fn millionths(price: Price) -> Int { price.units * 10_000 }
+// The rest count in units that have the places of both D and F, as a product does.
 
-spec fn is_exact(snapped: Snapped<Price, Exact>, number: Int) -> Bool {
-  snapped.remainder.places() == 6
-    and millionths(snapped.rung.value) + snapped.remainder.units() == number
+spec fn one<D: Decimal>() -> Int { Int(10).power(D.places) }
+
+spec fn is_exact<D: Decimal, F: Decimal>(snapped: Snapped<D, Exact>, number: Int) -> Bool {
+  snapped.remainder.places() == D.places + F.places
+    and snapped.rung.value.units * one<F>() + snapped.remainder.units() == number
 }
 
-pub proof fn a_product_is_snapped(start: Rung<Price>, rate: Rate, way: Direction, other: Price) {
+// Whether a number is between the smallest and the largest values of the ladder's type.
+spec fn is_in_range<F: Decimal>(number: Int) -> Bool {
+  Int.min_value() * one<F>() <= number <= Int.max_value() * one<F>()
+}
+
+pub proof fn a_product_is_snapped<D: Decimal, F: Decimal>(
+  start: Rung<D>,
+  factor: F,
+  way: Direction,
+  other: D,
+) {
   require start.ladder.has(other)
 
-  spec product = start.value.units * rate.units
-  claim if start.times(rate, way) returns snapped {
+  spec product = start.value.units * factor.units
+  spec other_remainder = product - other.units * one<F>()
+  claim if start.times(factor, way) returns snapped {
     start.ladder.has(snapped.rung.value)
-      and is_exact(snapped, product)
-      and prefers(way, snapped.remainder.units(), product - millionths(other))
+      and is_exact<D, F>(snapped, product)
+      and prefers(way, snapped.remainder.units(), other_remainder)
   }
 
-  claim if allows(way, product - millionths(other))
-      and Int.min_value() * 10_000 <= product <= Int.max_value() * 10_000 {
-    is_exact(start.times(rate, way), product)
+  claim if allows(way, other_remainder) and is_in_range<F>(product) {
+    start.times(factor, way) succeeds
   }
 }
 
-pub proof fn a_finer_number_is_snapped(
-  steps: Ladder<Price>,
-  value: Rate,
+pub proof fn another_type_is_snapped<D: Decimal, F: Decimal>(
+  steps: Ladder<D>,
+  value: F,
   way: Direction,
-  other: Price,
+  other: D,
 ) {
   require steps.has(other)
 
-  spec number = value.units * 100
+  spec number = value.units * one<D>()
+  spec other_remainder = number - other.units * one<F>()
   claim if steps.snap_decimal(value, way) returns snapped {
     steps.has(snapped.rung.value)
-      and is_exact(snapped, number)
-      and prefers(way, snapped.remainder.units(), number - millionths(other))
+      and is_exact<D, F>(snapped, number)
+      and prefers(way, snapped.remainder.units(), other_remainder)
   }
 
-  claim if allows(way, number - millionths(other)) {
-    is_exact(steps.snap_decimal(value, way), number)
+  claim if allows(way, other_remainder) and is_in_range<F>(number) {
+    steps.snap_decimal(value, way) succeeds
   }
 }
 
-pub proof fn products_keep_order(a: Rung<Price>, x: Rate, b: Rung<Price>, y: Rate, way: Direction) {
+pub proof fn products_keep_order<D: Decimal, F: Decimal>(
+  a: Rung<D>,
+  x: F,
+  b: Rung<D>,
+  y: F,
+  way: Direction,
+) {
   require identical(a.ladder, b.ladder), a.value.units * x.units <= b.value.units * y.units
   claim if a.times(x, way) returns first and b.times(y, way) returns second {
     first.rung.value <= second.rung.value
   }
 
-  lower = Target { numerator: a.value.units * x.units, scale: 10_000 }
-  higher = Target { numerator: b.value.units * y.units, scale: 10_000 }
+  lower = Target { numerator: a.value.units * x.units, scale: one<F>() }
+  higher = Target { numerator: b.value.units * y.units, scale: one<F>() }
   snapping.best_keeps_order(a.ladder.as_grid(), lower, higher, way)
 }
 
-pub proof fn finer_numbers_keep_order(steps: Ladder<Price>, low: Rate, high: Rate, way: Direction) {
+pub proof fn another_type_keeps_order<D: Decimal, F: Decimal>(
+  steps: Ladder<D>,
+  low: F,
+  high: F,
+  way: Direction,
+) {
   require low <= high
   claim if steps.snap_decimal(low, way) returns first
       and steps.snap_decimal(high, way) returns second {
     first.rung.value <= second.rung.value
   }
 
-  lower = Target { numerator: 100 * low.units, scale: 10_000 }
-  higher = Target { numerator: 100 * high.units, scale: 10_000 }
+  lower = Target { numerator: low.units * one<D>(), scale: one<F>() }
+  higher = Target { numerator: high.units * one<D>(), scale: one<F>() }
   snapping.best_keeps_order(steps.as_grid(), lower, higher, way)
 }
