@@ -125,6 +125,16 @@ pub proof fn a_rung_in_reach_is_found<D: Decimal>(
   claim steps.has(steps.snap(value, way).rung.value)
 }
 
+// Any other failure is an overflow, which can't happen if a rung is in reach.
+pub proof fn a_refusal_names_its_cause<D: Decimal>(steps: Ladder<D>, value: D, way: Direction) {
+  spec is_below = way is :floor and value < steps.bottom().value
+  spec is_above = way is :ceiling and value > steps.top().value
+  claim (steps.snap(value, way) fails :no_rung_below) == is_below
+  claim (steps.snap(value, way) fails :no_rung_above) == is_above
+
+  grid.ranks_follow_values(steps.as_grid())
+}
+
 pub proof fn snapping_keeps_order<D: Decimal>(steps: Ladder<D>, low: D, high: D, way: Direction) {
   require low <= high
   claim if steps.snap(low, way) returns first and steps.snap(high, way) returns second {
@@ -252,6 +262,33 @@ pub proof fn another_type_is_snapped<D: Decimal, F: Decimal>(
   claim if allows(way, other_remainder) and is_in_range<F>(number) {
     steps.snap_decimal(value, way) succeeds
   }
+}
+
+// Why a number has to be refused, or none if it has to be snapped.
+spec fn refusal<D: Decimal, F: Decimal>(
+  steps: Ladder<D>,
+  number: Int,
+  way: Direction,
+) -> SnapError? {
+  if not is_in_range<F>(number) { return :overflow }
+  if way is :floor and number < steps.bottom().value.units * one<F>() { return :no_rung_below }
+  if way is :ceiling and number > steps.top().value.units * one<F>() { return :no_rung_above }
+  none
+}
+
+pub proof fn a_mixed_refusal_names_its_cause<D: Decimal, F: Decimal>(
+  start: Rung<D>,
+  number: F,
+  way: Direction,
+  error: SnapError,
+) {
+  spec steps = start.ladder
+  spec for_product = refusal<D, F>(steps, start.value.units * number.units, way)
+  spec for_number = refusal<D, F>(steps, number.units * one<D>(), way)
+  claim (start.times(number, way) fails error) == (for_product == error)
+  claim (steps.snap_decimal(number, way) fails error) == (for_number == error)
+
+  grid.ranks_follow_values(steps.as_grid())
 }
 
 pub proof fn products_keep_order<D: Decimal, F: Decimal>(

@@ -38,6 +38,7 @@ fn use_ladder<D: Decimal>(value: D) {
     only_the_distance_leads_there(rung, rung, 1)
     no_rung_is_nearer(rung.ladder, value, :nearest, rung.value)
     a_rung_in_reach_is_found(rung.ladder, rung.value, :nearest, rung.value)
+    a_refusal_names_its_cause(steps, value, :nearest)
     snapping_keeps_order(steps, value, value, :nearest)
     a_sum_is_snapped(rung, value, :nearest, rung.value)
     a_difference_is_snapped(rung, value, :nearest, rung.value)
@@ -60,6 +61,7 @@ fn use_pair<D: Decimal, F: Decimal>(rung: Rung<D>, number: F) {
     a_value_stays_on_its_ladder(rung, 1, rung.value, number, :nearest)
     a_product_is_snapped(rung, number, :nearest, rung.value)
     another_type_is_snapped(rung.ladder, number, :nearest, rung.value)
+    a_mixed_refusal_names_its_cause(rung, number, :nearest, :overflow)
     products_keep_order(rung, number, rung, number, :nearest)
     another_type_keeps_order(rung.ladder, number, number, :nearest)
   }
