@@ -65,6 +65,7 @@ pub data NotOnLadder {}
 // The bands go from low to high. Each may start on the last rung of the one before, or above it.
 pub fn Ladder.from_bands(bands: [Band<D>]) -> Ladder<D> fails BuildError {
   claim succeeds == (bands.size > 0 and every at in 0..bands.size { is_sound(bands, at) })
+  claim if fails error { is_band_fault(error, bands) }
   claim if succeeds {
     every units: Int {
       result.is_rung(units) == any band in bands { band.is_rung(units) }
@@ -119,6 +120,12 @@ pub fn Ladder.from_list(values: [D]) -> Ladder<D> fails BuildError {
 // [10, 20, 50] make the same ladder. It has those in from..=to, which needn't be rungs themselves.
 // With no `to`, it goes on as far as D does.
 pub fn Ladder.from_decades(pattern: [D], from: D, to: D? = none) -> Ladder<D> fails BuildError {
+  claim if fails error { is_pattern_fault(error, pattern, from, to) }
+  claim if succeeds {
+    from.units > 0
+      and every number in pattern { number.units > 0 and not needs_more_places(number, from, to) }
+  }
+
   claim if succeeds {
     every units: Int {
       result.is_rung(units) == (is_within(units, from, to) and is_repeat(units, pattern))
@@ -406,6 +413,44 @@ pub spec fn is_sound<D: Decimal>(bands: [Band<D>], at: Int) -> Bool {
   bands.get(at) is some(band)
     and band.is_rung((band.to else band.from).units)
     and (at == 0 or (bands[at - 1].to is some(to) and to.units <= band.from.units))
+}
+
+// Whether what an error says about these bands is true.
+pub spec fn is_band_fault<D: Decimal>(error: BuildError, bands: [Band<D>]) -> Bool {
+  match error {
+    :no_rungs => bands.is_empty()
+    :step_not_positive(at) => bands.get(at) is some(band) and band.step.units <= 0
+    :backward_band(at) =>
+      bands.get(at) is some(band) and band.to is some(to) and to.units < band.from.units
+    :uneven_band(at) =>
+      bands.get(at) is some(band) and band.to is some(to) and not band.is_rung(to.units)
+    :overlapping_band(at) => bands.get(at) is some(band)
+      and at > 0
+      and not (bands[at - 1].to is some(to) and to.units <= band.from.units)
+    :start_not_positive | :pattern_not_positive(_) | :too_many_places(_) => false
+  }
+}
+
+// Whether what an error says about this pattern and its range is true.
+pub spec fn is_pattern_fault<D: Decimal>(error: BuildError, pattern: [D], from: D, to: D?) -> Bool {
+  match error {
+    :no_rungs => every value: D {
+      not (is_within(value.units, from, to) and is_repeat(value.units, pattern))
+    }
+    :start_not_positive => from.units <= 0
+    :pattern_not_positive(at) => pattern.get(at) is some(number) and number.units <= 0
+    :too_many_places(at) => pattern.get(at) is some(number) and needs_more_places(number, from, to)
+    :step_not_positive(_) | :backward_band(_) | :uneven_band(_) | :overlapping_band(_) => false
+  }
+}
+
+// Whether one of a number's repeats in the range falls between two of D's units.
+pub spec fn needs_more_places<D: Decimal>(number: D, from: D, to: D?) -> Bool {
+  decades.has_fraction(
+    decades.significant(number.units),
+    from.units,
+    to?.units else Int.max_value(),
+  )
 }
 
 internal spec fn Ladder.as_grid(self) -> Grid { @grid.value }

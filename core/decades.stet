@@ -8,10 +8,21 @@ pub spec fn significant(number: Int) -> Int {
   if number > 0 and number % 10 == 0 { significant(number / 10) } else { number }
 }
 
+// Whether digits / 10, digits / 100 or a smaller one is in low..=high. The bounds are scaled up
+// instead, since those aren't whole numbers.
+pub spec fn has_fraction(digits: Int, low: Int, high: Int) -> Bool {
+  any shift: Int { shift >= 1 and is_shifted_between(digits, shift, low, high) }
+}
+
+pub spec fn is_shifted_between(digits: Int, shift: Int, low: Int, high: Int) -> Bool {
+  low * Int(10).power(shift) <= digits <= high * Int(10).power(shift)
+}
+
 // Returns the number's repeats in low..=high, or none if one of them isn't a whole number.
 pub fn repeats(number: Int, low: Int, high: Int) -> List<Int>? {
   require number > 0, low > 0
   claim terminates
+  claim (result is none) == has_fraction(significant(number), low, high)
   claim if result is some(found) {
     every value: Int {
       found.has(value) == (low <= value <= high and significant(value) == significant(number))
@@ -54,13 +65,28 @@ fn without_trailing_zeros(number: Int) -> Int {
   digits
 }
 
-// Whether digits / 10, digits / 100 or a smaller one is in low..=high. The bounds are scaled up
-// instead, since those aren't whole numbers.
 fn has_fraction_between(digits: Int, low: Int, high: Int) -> Bool {
+  require low > 0
+  claim result == has_fraction(digits, low, high)
+
   var scale = 1
+  spec var shift = 0
   while scale <= digits / 10 {
+    invariant shift >= 0 and scale == Int(10).power(shift)
+    invariant every tried in 1..=shift { not is_shifted_between(digits, tried, low, high) }
+
     scale *= 10
-    if i128(low) * scale <= digits <= i128(high) * scale { return true }
+    spec shift += 1
+    if i128(low) * scale <= digits <= i128(high) * scale {
+      prove is_shifted_between(digits, shift, low, high)
+      return true
+    }
+  }
+
+  prove every further: Int {
+    if further > shift { not is_shifted_between(digits, further, low, high) }
+  } by {
+    prove if further > shift { Int(10).power(further) >= Int(10).power(shift + 1) }
   }
 
   false
