@@ -17,16 +17,22 @@ pub fn Exact.is_zero(self) -> Bool { @count == 0 }
 
 // Returns none if D is too small or has too few places for it. Nothing is rounded.
 pub fn Exact.to<D: Decimal>(self) -> D? {
+  claim every value: D { (result == value) == (@gap(value.units, D.places) == 0) }
+
   floor = @round<D>(:floor)
   if floor == @round<D>(:ceiling) { floor } else { none }
 }
 
 // Rounds to D's places, or returns none if D is too small for the result.
 pub fn Exact.round<D: Decimal>(self, rounding: Round) -> D? {
+  claim if result is some(value) { @is_rounded_to(value.units, D.places, rounding) }
+
   D.units(try Int.of(try @units_at(D.places, rounding)))
 }
 
 fn Exact.units_at(self, places: Places, rounding: Round) -> i128? {
+  claim if result is some(units) { @is_rounded_to(units, places, rounding) }
+
   if places >= @scale {
     @count.checked_mul(power_of_ten(places - @scale))
   } else {
@@ -36,6 +42,9 @@ fn Exact.units_at(self, places: Places, rounding: Round) -> i128? {
 
 // It's worked out in halves, since each of those fits in an Int.
 fn power_of_ten(exponent: Places) -> i128 {
+  claim result == Int(10).power(exponent)
+
+  proof power_of_sum(10, exponent / 2, exponent - exponent / 2)
   i128(Int(10).pow(exponent / 2)) * Int(10).pow(exponent - exponent / 2)
 }
 
@@ -45,5 +54,26 @@ pub Exact is Shown {
     var digits = @count.text().trim_prefix("-").pad_start(@scale + 1, '0')
     if @scale > 0 { digits.insert(digits.size - @scale, ".") }
     if @count < 0 { "-{digits}" } else { digits }
+  }
+}
+
+// Terms for the claims, which count in the smaller unit of the two numbers that they compare
+
+// How far this is above units / 10^places.
+pub spec fn Exact.gap(self, units: Int, places: Int) -> Int {
+  @count * Int(10).power(max(places - @scale, 0)) - units * Int(10).power(max(@scale - places, 0))
+}
+
+// Whether units / 10^places is less than one of its units from this, and on the side that's asked
+// for. It leaves out which way a tie goes.
+pub spec fn Exact.is_rounded_to(self, units: Int, places: Int, rounding: Round) -> Bool {
+  gap = @gap(units, places)
+  unit = Int(10).power(max(@scale - places, 0))
+  -unit < gap < unit and match rounding {
+    :floor => gap >= 0
+    :ceiling => gap <= 0
+    :down => if @count < 0 { gap <= 0 } else { gap >= 0 }
+    :up => if @count < 0 { gap >= 0 } else { gap <= 0 }
+    :half_up | :half_down | :half_even => -unit <= 2 * gap <= unit
   }
 }

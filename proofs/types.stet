@@ -27,6 +27,7 @@ fn use_ladder<D: Decimal>(value: D) {
   _ = (rung.up(), rung.down(), rung.distance_to(rung))
   _ = (rung.plus(value, :nearest), rung.minus(value, :nearest))
   _ = (steps.merge(steps), steps.intersect(steps))
+  _ = rung.times(value, :nearest).remainder.to<D>()
 
   // No proof needs these steps, but a rule that's left out isn't proved at all.
   proof {
