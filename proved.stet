@@ -8,7 +8,7 @@ part proofs/types
 
 import ./core/grid
 import ./core/snapping { Target }
-import ./ladder { Band, Direction, Exact, Ladder, Rung, SnapError, Snapped }
+import ./ladder { Band, Direction, Exact, Ladder, Rung, Rungs, SnapError, Snapped }
 
 pub proof fn every_rung_is_between_the_ends<D: Decimal>(steps: Ladder<D>, value: D) {
   require steps.has(value)
@@ -323,4 +323,66 @@ pub proof fn another_type_keeps_order<D: Decimal, F: Decimal>(
   lower = Target { numerator: low.units * one<D>(), scale: one<F>() }
   higher = Target { numerator: high.units * one<D>(), scale: one<F>() }
   snapping.best_keeps_order(steps.as_grid(), lower, higher, way)
+}
+
+// The rules above say nothing about a call that panics or runs forever, so these rule that out.
+// Between them they make every public call, apart from printing.
+
+pub fn building_always_ends<D: Decimal>(bands: [Band<D>], values: [D], from: D, to: D?) {
+  claim never panics
+  claim terminates
+
+  _ = Ladder<D>.from_bands(bands) catch _ {}
+  _ = Ladder<D>.from_list(values) catch _ {}
+  _ = Ladder<D>.from_decades(values, from, to) catch _ {}
+}
+
+pub fn ladder_calls_always_end<D: Decimal>(
+  steps: Ladder<D>,
+  other: Ladder<D>,
+  take range: Rungs<D>,
+  value: D,
+  from: D?,
+  to: D?,
+  index: i128,
+) {
+  claim never panics
+  claim terminates
+
+  _ = (steps.size(), steps.bottom(), steps.top(), steps.rung_at(index))
+  _ = (steps.has(value), steps.rung(value), steps.rungs(from, to), range.next())
+  _ = (steps.merge(other), steps.intersect(other))
+}
+
+pub fn rung_calls_always_end<D: Decimal>(
+  start: Rung<D>,
+  other: Rung<D>,
+  value: D,
+  rungs: i128,
+  way: Direction,
+) {
+  claim never panics
+  claim terminates
+
+  _ = (start.up(rungs), start.down(rungs))
+  _ = start.distance_to(other) catch _ {}
+  _ = start.ladder.snap(value, way) catch _ {}
+  _ = start.plus(value, way) catch _ {}
+  _ = start.minus(value, way) catch _ {}
+}
+
+pub fn mixed_calls_always_end<D: Decimal, F: Decimal>(
+  start: Rung<D>,
+  number: F,
+  way: Direction,
+  remainder: Exact,
+  rounding: Round,
+) {
+  claim never panics
+  claim terminates
+
+  _ = start.times(number, way) catch _ {}
+  _ = start.ladder.snap_decimal(number, way) catch _ {}
+  _ = (remainder.units(), remainder.places(), remainder.is_zero())
+  _ = (remainder.to<F>(), remainder.round<F>(rounding))
 }

@@ -19,15 +19,11 @@ pub fn use_each_type() {
 }
 
 fn use_ladder<D: Decimal>(value: D) {
-  _ = Ladder<D>.from_decades([value], value)
-  _ = Ladder<D>.from_bands([Band { from: value, step: value }])
   steps = Ladder<D>.from_list([value])
   rung = steps.bottom()
-  _ = (steps.rung(value), steps.top(), steps.rungs().first())
-  _ = (rung.up(), rung.down(), rung.distance_to(rung))
-  _ = (rung.plus(value, :nearest), rung.minus(value, :nearest))
-  _ = (steps.merge(steps), steps.intersect(steps))
-  _ = rung.times(value, :nearest).remainder.to<D>()
+  building_always_ends<D>([], [], value, none)
+  ladder_calls_always_end(steps, steps, steps.rungs(), value, none, none, 0)
+  rung_calls_always_end(rung, rung, value, 0, :nearest)
 
   // No proof needs these steps, but a rule that's left out isn't proved at all.
   proof {
@@ -55,7 +51,7 @@ fn use_ladder<D: Decimal>(value: D) {
 }
 
 fn use_pair<D: Decimal, F: Decimal>(rung: Rung<D>, number: F) {
-  _ = (rung.times(number, :nearest), rung.ladder.snap_decimal(number, :nearest))
+  mixed_calls_always_end(rung, number, :nearest, rung.times(number, :nearest).remainder, :floor)
 
   // As above, these steps are what gets each rule proved.
   proof {
