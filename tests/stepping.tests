@@ -1,5 +1,5 @@
 import ladder { Ladder, NotOnLadder }
-import ./helpers { Price, rung, values }
+import ./helpers { Price, Whole, rung, values }
 import ./model { Sketch, Small }
 
 fn sizes() -> Ladder<Price> { Ladder<Price>.from_list([2.5, -1, 0.25, 10, 2.5]) }
@@ -31,6 +31,28 @@ test "a range matches a filter of every rung" (sketch: Sketch, from: Small?, to:
 test "a rung from a range can step out of it" {
   only = try sizes().rungs(0.25, 0.25).first()
   expect only.down()?.value == -1 and only.up(2)?.value == 10
+}
+
+test "however a rung is found, it keeps its ladder" {
+  steps = sizes()
+  start = rung(steps, 2.5)
+  found = steps.rungs(0, 3).list() + [
+    start,
+    steps.bottom(),
+    steps.top(),
+    try steps.rung_at(1),
+    try start.up(),
+    try start.down(),
+    steps.snap(1, :floor).rung,
+    steps.snap_decimal<Whole>(1, :floor).rung,
+    start.plus(1, :floor).rung,
+    start.minus(1, :floor).rung,
+    start.times<Whole>(2, :floor).rung,
+  ]
+
+  for kept in found {
+    expect values(kept.ladder) == values(steps) and steps.has(kept.value)
+  }
 }
 
 test "a step past either end gives none" {
