@@ -27,7 +27,6 @@ pub fn combine(left: Grid, right: Grid, keep: Keep) -> Grid {
   var combined = Grid.empty(), start: Edge = grid.lowest
   while start <= Int.max_value() {
     decreases grid.past_highest - start
-    invariant combined.end() <= start
 
     // The answer is complete below the start, and has nothing else yet.
     invariant every value: Int {

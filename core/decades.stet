@@ -36,6 +36,8 @@ pub fn repeats(number: Int, low: Int, high: Int) -> List<Int>? {
   while repeat <= high {
     decreases high - repeat
     invariant repeat > 0 and significant(repeat) == digits
+
+    // Every repeat below this one has been found, and nothing else.
     invariant every value: Int {
       found.has(value) == (low <= value <= high and value < repeat and significant(value) == digits)
     }

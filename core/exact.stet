@@ -44,7 +44,6 @@ fn Exact.units_at(self, places: Places, rounding: Round) -> i128? {
 fn power_of_ten(exponent: Places) -> i128 {
   claim result == Int(10).power(exponent)
 
-  proof power_of_sum(10, exponent / 2, exponent - exponent / 2)
   i128(Int(10).pow(exponent / 2)) * Int(10).pow(exponent - exponent / 2)
 }
 

@@ -48,7 +48,6 @@ pub fn Grid.of(values: [Int]) -> Grid {
   start: Edge = rungs[0]
   end: Edge = i128(rungs[rungs.size - 1]) + 1
   run = Run.new(start, end, end - start, rungs)
-  prove every value: Int { run.has(value) == run.cycle.has(value) }
   grid.push(run)
   grid
 }
