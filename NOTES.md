@@ -19,5 +19,5 @@
 - A pattern is refused if one of its rungs in the range needs more decimal places than the type has.
 - No ladder is empty.
 - A number past an end snaps back to that end, unless the direction points away from the ladder.
-- A sum or a product that's out of the type's range fails with `:overflow`, even if it could snap back to an end.
+- A sum, a product or a number of another type that's out of the range of the ladder's type fails with `:overflow`, even if it could snap back to an end.
 - Unbounded ladders can be merged and intersected too, though SPEC.md only asks that of bounded ones.

@@ -59,13 +59,25 @@ A direction is `:floor` (at or below), `:ceiling` (at or above), `:nearest` (a t
 A band takes the same memory however many rungs it has. A step or a snap is a few binary searches, and a snap onto ten bands takes about 100 ns. `merge` and `intersect` work out only one cycle of each pair of overlapping bands, so steps of 0.02 and 0.05 merge into six stored rungs, however far they go. Steps with no common factor have a long cycle: 10,000.03 and 10,000.33 need up to two million.
 
 ## What's proved
-These hold for all values of a `Decimal(2)`, with factors of `Decimal(4)`. Other types run the same code, and some of those are tested.
-- A ladder has exactly the rungs of its bands, list or pattern, and every `Rung` is on its ladder.
+These hold for all values of the types with 0, 2, 4, 8 or 18 places. A factor, or a number for `snap_decimal`, can be of any of those five, whichever the ladder has.
+- A ladder has exactly the rungs of its bands, list or pattern. They're refused just when they're faulty or have no rungs, and an error about bands or a pattern names a real fault, at the right position.
+- Every `Rung` is on the ladder that it came from and keeps that ladder, whichever call made it.
+- `rungs` gives just the rungs in its range, each once, from low to high.
 - Stepping up and back, or down and back, returns to the start, and a single step never skips a rung.
-- A distance is the one number of steps that leads from the first rung to the second.
-- A number, a sum or a product snaps to the nearest rung in the direction asked for, with ties as above. The rung and the remainder add up to it exactly.
-- A snap succeeds if there's a rung in that direction, and nothing is too large for its type.
-- Snapping in one direction never reverses the order of two numbers, or of two products.
+- A distance is the one number of steps that leads from the first rung to the second. A ladder's size is one more than the distance between its ends.
+- A number, a sum, a difference or a product snaps to the nearest rung in the direction asked for, with ties as above. The rung and the remainder add up to it exactly.
+- A snap succeeds just when there's a rung in that direction and nothing is too large for its type. Otherwise its error names the cause.
+- Snapping in one direction never reverses the order of two numbers of one type, two sums or differences, or two products whose factors have one type.
 - A merge has just the rungs that are on either ladder, and an intersection just those on both.
+- An `Exact`'s `to` gives the equal value if the type has one, and otherwise none. A value from `round` is less than one unit away, on the side asked for, or at most half a unit for the `:half_` roundings.
+- No call panics or runs forever. This leaves out printing, and running out of memory, as a merge with a very long cycle can.
 
-These are only tested: which patterns `from_decades` refuses, which error a failure gives, the `rungs` iterator, and printing and converting an `Exact`. Tests also compare stepping, snapping and combining with plain lists and sets.
+The proofs stop at those five types, which proofs/types.stet chooses. Types with other places run the same code, and have only a few tests, with 1 and 3 places.
+
+These are only tested:
+- Printing a rung, an `Exact` or an error.
+- Which way `round` breaks a tie, and that it gives none only if the type is too small.
+- That combining long bands stores little. Nothing checks the timing under Cost.
+- That a new project can add the package and run the example above (test/readme.sh).
+
+Tests also compare stepping, ranges, snapping and combining with plain lists and sets. To check it all, run `stet prove --thorough` and `stet test --thorough --scripts`. The proofs take about three minutes the first time.
