@@ -80,4 +80,4 @@ These are only tested:
 - That combining long bands stores little. Nothing checks the timing under Cost.
 - That a new project can add the package and run the example above (test/readme.sh).
 
-Tests also compare stepping, ranges, snapping and combining with plain lists and sets. To check it all, run `stet prove --thorough` and `stet test --thorough --scripts`. The proofs take about three minutes the first time.
+Tests also compare stepping, ranges, snapping and combining with plain lists and sets. To check it all, run `stet prove --thorough` and `stet test --thorough --scripts`. The proofs take about six minutes on four cores the first time.
