@@ -45,6 +45,13 @@ test "bands whose steps have no common factor meet at their product" {
   expect common.map(steps => values(steps)) == [0, 300_310.07, 600_620.14, 900_930.21]
 }
 
+test "bands that seldom meet, or never do, intersect at once" {
+  first = band(0, 90_000_001_680_000_007.03, 30_000_000.19)
+  common = first.intersect(band(0, 90_000_001_680_000_007.03, 30_000_000.37))
+  expect common.map(steps => values(steps)) == [0, 90_000_001_680_000_007.03]
+  expect band(0, none, 20_000_000.14).intersect(band(0.01, none, 20_000_000.18)) is none
+}
+
 test "a list combines with a band that has no end" (listed: List<Price>, from: Price, step: Step) {
   spaced = band(from, none, Price.units(step))
   scattered = Ladder<Price>.from_list(listed + [0])
