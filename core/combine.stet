@@ -6,10 +6,14 @@
 
 import ./grid { Grid }
 import ./run { Edge, Run }
+import ./series
 import ./stretches { Stretch }
 
 // A split adds two runs, which take about as much memory as this many listed rungs.
 const split_overhead = 32
+
+// Solving for where two rungs meet takes about as long as skipping past this many.
+const solving_overhead = 8
 
 // Which grids a rung has to be on.
 pub type Keep = either | both
@@ -19,6 +23,18 @@ pub spec fn is_kept(left: Grid, right: Grid, keep: Keep, value: Int) -> Bool {
     :either => left.is_rung(value) or right.is_rung(value)
     :both => left.is_rung(value) and right.is_rung(value)
   }
+}
+
+// Part of the answer. The cycle lists its rungs in the stretch's first period.
+data Piece { stretch: Stretch, cycle: List<Int> }
+
+spec fn Piece.is_right(self, left: Grid, right: Grid, keep: Keep) -> Bool {
+  (@cycle.is_empty() or run.is_cycle(@cycle, @stretch.start, @stretch.period))
+    and every value: Int {
+      if @stretch.start <= value < @stretch.end {
+        @cycle.has(@stretch.fold(value)) == is_kept(left, right, keep, value)
+      }
+    }
 }
 
 pub fn combine(left: Grid, right: Grid, keep: Keep) -> Grid {
@@ -33,35 +49,39 @@ pub fn combine(left: Grid, right: Grid, keep: Keep) -> Grid {
       combined.is_rung(value) == (value < start and is_kept(left, right, keep, value))
     }
 
-    stretch = common_stretch(left, right, keep, start)
-    if kept_run(left, right, keep, stretch) is some(kept) { combined.push(kept) }
+    Piece { stretch, cycle } = match keep {
+      :either => merged_piece(left, right, start)
+      :both => shared_piece(left, right, start)
+    }
+
+    if not cycle.is_empty() {
+      combined.push(Run.new(start, stretch.end, stretch.period, cycle))
+    }
+
     start = stretch.end
   }
 
   combined
 }
 
-fn common_stretch(left: Grid, right: Grid, keep: Keep, start: Edge) -> Stretch {
+fn merged_piece(left: Grid, right: Grid, start: Edge) -> Piece {
   require start <= Int.max_value()
-  claim result.start == start
-  claim result.suits(left) and result.suits(right)
+  claim result.stretch.start == start and result.is_right(left, right, :either)
 
   var first = stretches.rest_of_run(left, start), second = stretches.rest_of_run(right, start)
-  if keep is :either {
-    whole = stretches.overlap(first, second)
-    if should_split(whole, left, right, second) {
-      first = stretches.rung_or_gap(left, start)
-    } else if should_split(whole, right, left, first) {
-      second = stretches.rung_or_gap(right, start)
-    }
+  whole = stretches.overlap(first, second)
+  if should_split(whole, left, right, second) {
+    first = stretches.rung_or_gap(left, start)
+  } else if should_split(whole, right, left, first) {
+    second = stretches.rung_or_gap(right, start)
   }
 
-  common = stretches.overlap(first, second)
+  stretch = stretches.overlap(first, second)
 
   // A grid that repeats with one period repeats with any multiple of it.
-  proof stretches.still_repeats(left, first, common)
-  proof stretches.still_repeats(right, second, common)  // The same goes for the other grid.
-  common
+  proof stretches.still_repeats(left, first, stretch)
+  proof stretches.still_repeats(right, second, stretch)  // The same goes for the other grid.
+  Piece { stretch, cycle: merged_rungs(left, right, start, start + stretch.period) }
 }
 
 // Whether a merge would take less memory if it gave each of the sparse grid's rungs its own run.
@@ -70,23 +90,6 @@ fn should_split(whole: Stretch, sparse: Grid, dense: Grid, dense_stretch: Stretc
   splits = sparse.count_between(whole.start, whole.end)
   cost_of_each = split_overhead + dense_stretch.cycle_size(dense)
   splits < whole.cycle_size(dense) / cost_of_each
-}
-
-fn kept_run(left: Grid, right: Grid, keep: Keep, stretch: Stretch) -> Run? {
-  proved require stretch.suits(left) and stretch.suits(right)
-  claim if result is some(kept) { kept.start == stretch.start and kept.end == stretch.end }
-  claim every value: Int {
-    (result is some(kept) and kept.has(value))
-      == (stretch.start <= value < stretch.end and is_kept(left, right, keep, value))
-  }
-
-  cycle_end: Edge = stretch.start + stretch.period
-  cycle = match keep {
-    :either => merged_rungs(left, right, stretch.start, cycle_end)
-    :both => shared_rungs(left, right, stretch.start, cycle_end)
-  }
-
-  if cycle.is_empty() { none } else { Run.new(stretch.start, stretch.end, stretch.period, cycle) }
 }
 
 fn merged_rungs(left: Grid, right: Grid, start: Edge, end: Edge) -> List<Int> {
@@ -99,6 +102,39 @@ fn merged_rungs(left: Grid, right: Grid, start: Edge, end: Edge) -> List<Int> {
   rungs.sort()
   rungs.dedup()
   rungs
+}
+
+fn shared_piece(left: Grid, right: Grid, start: Edge) -> Piece {
+  require start <= Int.max_value()
+  claim result.stretch.start == start and result.is_right(left, right, :both)
+
+  (first, second) = (stretches.rest_of_run(left, start), stretches.rest_of_run(right, start))
+  stretch = stretches.overlap(first, second)
+  proof stretches.still_repeats(left, first, stretch)
+  proof stretches.still_repeats(right, second, stretch)
+
+  end: Edge = start + stretch.period
+  cycle = if should_solve(left, right, first, second) {
+    series.shared(first.as_series(left), second.as_series(right), start, end)
+  } else {
+    shared_rungs(left, right, start, end)
+  }
+
+  Piece { stretch, cycle }
+}
+
+// Whether solving for each pair of rungs would be quicker than skipping through the common cycle.
+// Two bands have just one pair, and can take billions of steps to come round together.
+fn should_solve(left: Grid, right: Grid, first: Stretch, second: Stretch) -> Bool {
+  require first.start == second.start
+
+  // A period that's too long for an Int comes round twice at most, so there's little to skip.
+  if max(first.period, second.period) > Int.max_value() { return false }
+
+  common = stretches.overlap(first, second)
+  skips = min(common.cycle_size(left), common.cycle_size(right))
+  first.cycle_size(left).checked_mul(second.cycle_size(right)) is some(pairs)
+    and pairs < skips / solving_overhead
 }
 
 // Each grid in turn skips ahead to the other's next rung, so the sparser one sets the pace.

@@ -2,6 +2,7 @@
 
 import ./grid { Grid }
 import ./run { Count, Edge, Period }
+import ./series { Series }
 
 pub data Stretch { start: Edge, end: Edge, period: Period } where start + period <= end
 
@@ -17,6 +18,16 @@ pub spec fn Stretch.suits(self, rungs: Grid) -> Bool {
 
 pub fn Stretch.cycle_size(self, rungs: Grid) -> Count {
   rungs.count_between(@start, @start + @period)
+}
+
+// The grid's rungs in this stretch, as one series for each rung of its cycle.
+pub fn Stretch.as_series(self, rungs: Grid) -> List<Series> {
+  proved require @suits(rungs) and @period <= Int.max_value()
+  claim every value: Int {
+    if @start <= value < @end { rungs.is_rung(value) == series.is_in_any(result, value) }
+  }
+
+  rungs.between(@start, @start + @period).map(anchor => Series { anchor, step: Int(@period) })
 }
 
 // The stretch from a value to the end of the run that it's in, or else to the start of the next.
