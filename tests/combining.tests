@@ -32,6 +32,14 @@ test "bands with no end combine too" {
   expect twos.intersect(fives)?.top().value == 92233720368547758
 }
 
+type Ether = Decimal(18)
+
+test "a coarse band adds nothing to a fine one that has all its rungs" {
+  wei = Ladder<Ether>.from_bands([Band { from: 0, to: 9, step: 0.000000000000000001 }])
+  gwei = Ladder<Ether>.from_bands([Band { from: 0, to: 9, step: 0.000000001 }])
+  expect wei.merge(gwei).size() == wei.size() and gwei.merge(wei).size() == wei.size()
+}
+
 test "lists combine at the ends of the type's range" {
   (least, most) = (Whole(Int.min_value()), Whole(Int.max_value()))
   first = Ladder<Whole>.from_list([least, 1, most])
