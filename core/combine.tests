@@ -23,3 +23,31 @@ test "nor does a very coarse band" {
   merged = combine(band(far, 2), band(far, far / 10 + 1), :either)
   expect stored(merged) <= 20 and merged.size() == band(far, 2).size() + 5
 }
+
+type Step = Int where 1 <= it <= 9
+type Multiple = Int where 1 <= it <= 100_000
+
+// A band that has every so many rungs of one of two finer bands, starting at any of them.
+data Coarser { is_of_first: Bool, skipped: Multiple, multiple: Multiple }
+
+test "rungs that a grid already has never lengthen its cycle" (
+  first: Step,
+  second: Step,
+  additions: List<Coarser>,
+) {
+  fine = combine(band(far, first), band(far, second), :either)
+  var merged = copy fine
+  for at, addition in additions {
+    step = if addition.is_of_first { first } else { second }
+    var coarse = Grid.empty()
+    coarse.push_band(step * addition.skipped, far + 1, step * addition.multiple)
+    merged = if at % 2 == 0 {
+      combine(merged, coarse, :either)
+    } else {
+      combine(coarse, merged, :either)
+    }
+
+    expect merged.size() == fine.size()
+    expect merged.runs.all(kept => kept.cycle.size <= stored(fine))
+  }
+}
