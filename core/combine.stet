@@ -68,20 +68,63 @@ fn merged_piece(left: Grid, right: Grid, start: Edge) -> Piece {
   require start <= Int.max_value()
   claim result.stretch.start == start and result.is_right(left, right, :either)
 
-  var first = stretches.rest_of_run(left, start), second = stretches.rest_of_run(right, start)
-  whole = stretches.overlap(first, second)
-  if should_split(whole, left, right, second) {
-    first = stretches.rung_or_gap(left, start)
-  } else if should_split(whole, right, left, first) {
-    second = stretches.rung_or_gap(right, start)
+  whole = stretches.overlap(stretches.rest_of_run(left, start), stretches.rest_of_run(right, start))
+  stretch = if whole.cycle_size(left) <= whole.cycle_size(right) {
+    merged_stretch(left, right, start)
+  } else {
+    merged_stretch(right, left, start)
   }
 
-  stretch = stretches.overlap(first, second)
+  Piece { stretch, cycle: merged_rungs(left, right, start, start + stretch.period) }
+}
+
+// A stretch over which the merge repeats. Until the sparse grid adds a rung, the merge is just the
+// dense grid, and can keep its period.
+fn merged_stretch(sparse: Grid, dense: Grid, start: Edge) -> Stretch {
+  require start <= Int.max_value()
+  claim result.start == start
+  claim every value: Int {
+    if start <= value < result.end {
+      is_kept(sparse, dense, :either, value) == is_kept(sparse, dense, :either, result.fold(value))
+    }
+  }
+
+  sparse_stretch = stretches.rest_of_run(sparse, start)
+  dense_stretch = stretches.rest_of_run(dense, start)
+  whole = stretches.overlap(sparse_stretch, dense_stretch)
 
   // A grid that repeats with one period repeats with any multiple of it.
-  proof stretches.still_repeats(left, first, stretch)
-  proof stretches.still_repeats(right, second, stretch)  // The same goes for the other grid.
-  Piece { stretch, cycle: merged_rungs(left, right, start, start + stretch.period) }
+  proof stretches.still_repeats(sparse, sparse_stretch, whole)
+  proof stretches.still_repeats(dense, dense_stretch, whole)  // The same goes for the other grid.
+
+  added = first_added(sparse, dense, start, start + whole.period)
+    else return dense_stretch.until(whole.end)
+  if not should_split(whole, sparse, dense, dense_stretch) { return whole }
+
+  // This stops short of the added rung, or else holds just that.
+  dense_stretch.until(max(added, start + 1))
+}
+
+// The sparse grid's lowest rung in start..end that the dense grid doesn't have.
+fn first_added(sparse: Grid, dense: Grid, start: Edge, end: Edge) -> Int? {
+  claim if result is some(added) { start <= added < end }
+  claim every value: Int {
+    if start <= value < (result else end) and sparse.is_rung(value) { dense.is_rung(value) }
+  }
+
+  var from: Edge = start
+  while sparse.next_from(from) is some(rung) and rung < end {
+    decreases end - from
+    invariant start <= from
+    invariant every value: Int {
+      if start <= value < from and sparse.is_rung(value) { dense.is_rung(value) }
+    }
+
+    if not dense.has(rung) { return rung }
+    from = i128(rung) + 1
+  }
+
+  none
 }
 
 // Whether a merge would take less memory if it gave each of the sparse grid's rungs its own run.

@@ -51,3 +51,9 @@ test "rungs that a grid already has never lengthen its cycle" (
     expect merged.runs.all(kept => kept.cycle.size <= stored(fine))
   }
 }
+
+test "a long list that's nearly all on a band only splits it where it adds a rung" {
+  listed = Grid.of(List.filled_by(20_000, at => at * 1000) + [far - 1])
+  merged = combine(band(far, 2), listed, :either)
+  expect stored(merged) == 3 and merged.size() == band(far, 2).size() + 1
+}

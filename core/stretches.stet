@@ -20,6 +20,13 @@ pub fn Stretch.cycle_size(self, rungs: Grid) -> Count {
   rungs.count_between(@start, @start + @period)
 }
 
+// The part of this stretch that's below the limit.
+pub fn Stretch.until(self, limit: Edge) -> Stretch {
+  require @start < limit <= @end
+
+  Stretch { start: @start, end: limit, period: min(@period, limit - @start) }
+}
+
 // The grid's rungs in this stretch, as one series for each rung of its cycle.
 pub fn Stretch.as_series(self, rungs: Grid) -> List<Series> {
   proved require @suits(rungs) and @period <= Int.max_value()
@@ -41,16 +48,6 @@ pub fn rest_of_run(rungs: Grid, start: Edge) -> Stretch {
   if start < next.start { return Stretch { start, end: next.start, period: 1 } }
 
   Stretch { start, end: next.end, period: min(next.period, next.end - start) }
-}
-
-// The stretch that holds just this value if it's a rung, or else goes from it to the next rung.
-pub fn rung_or_gap(rungs: Grid, start: Edge) -> Stretch {
-  require start <= Int.max_value()
-  claim result.start == start
-  claim result.suits(rungs)
-
-  next = rungs.next_from(start) else return Stretch { start, end: grid.past_highest, period: 1 }
-  Stretch { start, end: max(next, start + 1), period: 1 }
 }
 
 // The part that two stretches have in common, with a period that suits both.
