@@ -69,14 +69,13 @@ These hold for all values of the types with 0, 2, 4, 8 or 18 places. A factor, o
 - A snap succeeds just when there's a rung in that direction and nothing is too large for its type. Otherwise its error names the cause.
 - Snapping in one direction never reverses the order of two numbers of one type, two sums or differences, or two products whose factors have one type.
 - A merge has just the rungs that are on either ladder, and an intersection just those on both.
-- An `Exact`'s `to` gives the equal value if the type has one, and otherwise none. A value from `round` is less than one unit away, on the side asked for, or at most half a unit for the `:half_` roundings.
+- An `Exact`'s `to` gives the equal value if the type has one, and otherwise none. `round` gives the one value that the rounding calls for, ties included, and none just when the type is too small for it. `is_zero` is true just for zero.
 - No call panics or runs forever. This leaves out printing, and running out of memory, as a merge with a very long cycle can.
 
 The proofs stop at those five types, which proofs/types.stet chooses. Types with other places run the same code, and have only a few tests, with 1 and 3 places.
 
 These are only tested:
 - Printing a rung, an `Exact` or an error.
-- Which way `round` breaks a tie, and that it gives none only if the type is too small.
 - That combining long bands stores little. Nothing checks the timing under Cost.
 - That a new project can add the package and run the example above (test/readme.sh).
 

@@ -13,7 +13,11 @@ pub fn Exact.units(self) -> i128 { @count }
 
 pub fn Exact.places(self) -> Int { @scale }
 
-pub fn Exact.is_zero(self) -> Bool { @count == 0 }
+pub fn Exact.is_zero(self) -> Bool {
+  claim result == (@gap(0, 0) == 0)
+
+  @count == 0
+}
 
 // Returns none if D is too small or has too few places for it. Nothing is rounded.
 pub fn Exact.to<D: Decimal>(self) -> D? {
@@ -25,13 +29,15 @@ pub fn Exact.to<D: Decimal>(self) -> D? {
 
 // Rounds to D's places, or returns none if D is too small for the result.
 pub fn Exact.round<D: Decimal>(self, rounding: Round) -> D? {
-  claim if result is some(value) { @is_rounded_to(value.units, D.places, rounding) }
+  claim every value: D {
+    (result == value) == @is_rounded_to(value.units, D.places, rounding)
+  }
 
   D.units(try Int.of(try @units_at(D.places, rounding)))
 }
 
 fn Exact.units_at(self, places: Places, rounding: Round) -> i128? {
-  claim if result is some(units) { @is_rounded_to(units, places, rounding) }
+  claim every units: i128 { (result == units) == @is_rounded_to(units, places, rounding) }
 
   if places >= @scale {
     @count.checked_mul(power_of_ten(places - @scale))
@@ -64,15 +70,21 @@ pub spec fn Exact.gap(self, units: Int, places: Int) -> Int {
 }
 
 // Whether units / 10^places is less than one of its units from this, and on the side that's asked
-// for. It leaves out which way a tie goes.
+// for.
 pub spec fn Exact.is_rounded_to(self, units: Int, places: Int, rounding: Round) -> Bool {
   gap = @gap(units, places)
   unit = Int(10).power(max(@scale - places, 0))
+  is_nearest = -unit < 2 * gap < unit
+  is_tie = 2 * gap == unit or 2 * gap == -unit
+  is_toward_zero = if @count < 0 { gap <= 0 } else { gap >= 0 }
+  is_away_from_zero = if @count < 0 { gap >= 0 } else { gap <= 0 }
   -unit < gap < unit and match rounding {
     :floor => gap >= 0
     :ceiling => gap <= 0
-    :down => if @count < 0 { gap <= 0 } else { gap >= 0 }
-    :up => if @count < 0 { gap >= 0 } else { gap <= 0 }
-    :half_up | :half_down | :half_even => -unit <= 2 * gap <= unit
+    :down => is_toward_zero
+    :up => is_away_from_zero
+    :half_down => is_nearest or (is_tie and is_toward_zero)
+    :half_up => is_nearest or (is_tie and is_away_from_zero)
+    :half_even => is_nearest or (is_tie and units % 2 == 0)
   }
 }
