@@ -54,6 +54,44 @@ fn compare_with_each_type<D: Decimal>(sample: Sample) {
   compare<D, Finest>(sample)
 }
 
+// The proofs leave these out.
+type Places1 = Decimal(1)
+type Places3 = Decimal(3)
+type Places5 = Decimal(5)
+type Places6 = Decimal(6)
+type Places7 = Decimal(7)
+type Places9 = Decimal(9)
+type Places10 = Decimal(10)
+type Places11 = Decimal(11)
+type Places12 = Decimal(12)
+type Places13 = Decimal(13)
+type Places14 = Decimal(14)
+type Places15 = Decimal(15)
+type Places16 = Decimal(16)
+type Places17 = Decimal(17)
+
+test "so does one with any other number of places" (sample: Sample) {
+  compare_on_both_sides<Places1>(sample)
+  compare_on_both_sides<Places3>(sample)
+  compare_on_both_sides<Places5>(sample)
+  compare_on_both_sides<Places6>(sample)
+  compare_on_both_sides<Places7>(sample)
+  compare_on_both_sides<Places9>(sample)
+  compare_on_both_sides<Places10>(sample)
+  compare_on_both_sides<Places11>(sample)
+  compare_on_both_sides<Places12>(sample)
+  compare_on_both_sides<Places13>(sample)
+  compare_on_both_sides<Places14>(sample)
+  compare_on_both_sides<Places15>(sample)
+  compare_on_both_sides<Places16>(sample)
+  compare_on_both_sides<Places17>(sample)
+}
+
+fn compare_on_both_sides<D: Decimal>(sample: Sample) {
+  compare<D, Finest>(sample)
+  compare<Price, D>(sample)
+}
+
 fn compare<D: Decimal, F: Decimal>(sample: Sample) {
   exact_number = with_zeros(sample.number, D.places)
   exact_product = i128(sample.start) * sample.number
