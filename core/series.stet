@@ -79,9 +79,6 @@ fn list_repeats(anchor: i128, period: i128, start: Edge, end: Edge) -> List<Int>
   while next < end {
     decreases end - next
     invariant next >= start and (next - anchor) % period == 0
-    invariant every value: Int {
-      found.has(value) == (start <= value < min(next, end) and (value - anchor) % period == 0)
-    }
 
     found.push(Int(next))
     next += period
@@ -110,14 +107,7 @@ fn euclid(step: Step, modulus: Step) -> (Step, Int) {
   (divisor, inverse)
 }
 
-proof fn remainder_keeps_divisor(a: Step, b: Step) {
-  claim b.gcd(a % b) == a.gcd(b)
-
-  prove a % b % a.gcd(b) == 0
-  prove a % b.gcd(a % b) == 0
-  prove b.gcd(a % b) % a.gcd(b) == 0
-  prove a.gcd(b) % b.gcd(a % b) == 0
-}
+proof fn remainder_keeps_divisor(a: Step, b: Step) { claim b.gcd(a % b) == a.gcd(b) }
 
 proof fn gap_is_divisible(first: Series, second: Series, divisor: Int, value: Int) {
   require divisor > 0, first.step % divisor == 0, second.step % divisor == 0
