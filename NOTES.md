@@ -1,8 +1,9 @@
 # Notes
 
 ## Open questions
+- **Should a merge that's too large be refused?** `merge` can't fail, so long bands whose steps seldom line up use whatever memory they need, and may end the program (README.md, Cost). It could instead take a limit and fail past it, which every caller would have to handle. Or it could keep both bands and search them on each call, which would make steps and snaps slower.
 - **Which way does a tie go?** SPEC.md doesn't say. `:nearest` takes the higher rung, for negative numbers too, and `:nearest_ties_low` takes the lower.
-- **How far does an unbounded ladder go?** Rungs are Decimals of the user's choice, so it stops at the last rung that the type can hold. A pattern at each power of ten needs a lower bound, since the type's places run out.
+- **How far does an unbounded ladder go?** Rungs are Decimals of the user's choice, so it stops at the last rung that the type can hold. With 18 places, that makes 5 the top of a 1, 2, 5 ladder, so 9 snaps to 5 as its nearest rung, where it could instead fail with `:overflow`. A pattern at each power of ten needs a lower bound, since the type's places run out.
 
 ## Rules that always hold
 1. A ladder has exactly the rungs that I described, and every value sits exactly on one of them.

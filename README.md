@@ -56,7 +56,13 @@ A direction is `:floor` (at or below), `:ceiling` (at or above), `:nearest` (a t
 `times` and `snap_decimal` give the remainder as an `Exact`, which keeps every decimal place. You can print it, and it has `is_zero()`, `to<D>()` (none if that would round), `round<D>(rounding)`, `units()` and `places()`.
 
 ## Cost
-A band takes the same memory however many rungs it has. A step or a snap is a few binary searches, and a snap onto ten bands takes about 100 ns. `merge` and `intersect` work out only one cycle of each pair of overlapping bands, so steps of 0.02 and 0.05 merge into six stored rungs, however far they go. Steps with no common factor have a long cycle: 10,000.03 and 10,000.33 need up to two million.
+A band takes the same memory however many rungs it has. A step or a snap is a few binary searches, and a snap onto ten bands takes 100 to 150 ns.
+
+`intersect` solves for where two bands meet, so it's quick whatever their steps. For ladders that came from merges, its time can grow with the product of the rungs that they store.
+
+`merge` stores one cycle of each pair of overlapping bands, so steps of 0.02 and 0.05 merge into six stored rungs, however far they go. If one band has all the other's rungs, it just keeps that band.
+
+**Other merges can run out of memory, and nothing limits them.** A cycle is as long as the least common multiple of the two steps, or the bands' overlap if that's shorter, and each rung in it takes 16 bytes during the merge. So endless bands with steps of 10,000.03 and 10,000.33 take 30 MB, and with 0.33333333 and 1 they take 2 GB. Each further merge can multiply that, even with a short list. If the steps come from someone else, limit `size()` first, since a merge never stores more rungs than its two ladders have.
 
 ## What's proved
 These hold for all values of the types with 0, 2, 4, 8 or 18 places. A factor, or a number for `snap_decimal`, can be of any of those five, whichever the ladder has.
@@ -70,13 +76,13 @@ These hold for all values of the types with 0, 2, 4, 8 or 18 places. A factor, o
 - Snapping in one direction never reverses the order of two numbers of one type, two sums or differences, or two products whose factors have one type.
 - A merge has just the rungs that are on either ladder, and an intersection just those on both.
 - An `Exact`'s `to` gives the equal value if the type has one, and otherwise none. `round` gives the one value that the rounding calls for, ties included, and none just when the type is too small for it. `is_zero` is true just for zero.
-- No call panics or runs forever. This leaves out printing, and running out of memory, as a merge with a very long cycle can.
+- No call panics or runs forever. This leaves out printing, and running out of memory, as a merge with a very long cycle can. Your program can't use that proof to satisfy its own `must not panic`, though `must only panic explicitly` works.
 
-The proofs stop at those five types, which proofs/types.stet chooses. Types with other places run the same code, and have only a few tests, with 1 and 3 places.
+The proofs stop at those five types, which proofs/types.stet chooses. Types with other places run the same code, and tests compare their `times` and `snap_decimal` with a search of every rung.
 
 These are only tested:
 - Printing a rung, an `Exact` or an error.
-- That combining long bands stores little. Nothing checks the timing under Cost.
+- That the merges which Cost calls small store little, and that intersecting bands is quick. Its times and megabytes were measured by hand.
 - That a new project can add the package and run the example above (test/readme.sh).
 
-Tests also compare stepping, ranges, snapping and combining with plain lists and sets. To check it all, run `stet prove --thorough` and `stet test --thorough --scripts`. The proofs take about six minutes on four cores the first time.
+Tests also compare stepping, ranges, snapping and combining with plain lists and sets. To check it all, run `stet prove --thorough` and `stet test --thorough --scripts`. The proofs take four to six minutes on four cores the first time.

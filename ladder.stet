@@ -318,7 +318,8 @@ fn Ladder.rung_for(self, target: Target, direction: Direction) -> Rung<D> fails 
 
 // Combining two ladders
 
-// The ladder that has every rung of both.
+// The ladder that has every rung of both. Long bands whose steps seldom line up can take a great
+// deal of memory to merge: see Cost in README.md.
 pub fn Ladder.merge(self, other: Ladder<D>) -> Ladder<D> {
   claim terminates
   claim every units: Int {

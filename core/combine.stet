@@ -1,8 +1,8 @@
 // Merges two grids, or finds the rungs that they share.
 //
 // It works up through them a stretch at a time, where a stretch ends wherever a run of either grid
-// starts or ends. Both grids repeat within a stretch, so the answer does too, and only its first
-// cycle has to be worked out.
+// starts or ends, if not sooner. Both grids repeat within a stretch, so the answer does too, and
+// only its first cycle has to be worked out.
 
 import ./grid { Grid }
 import ./run { Edge, Run }

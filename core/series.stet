@@ -45,6 +45,8 @@ fn meetings(first: Series, second: Series, start: Edge, end: Edge) -> List<Int> 
 
   (divisor, inverse) = euclid(first.step, second.step)
   gap = i128(second.anchor) - first.anchor
+
+  // Steps of either series only change the gap by multiples of the divisor.
   if gap % divisor != 0 {
     prove every value: Int { not (first.has(value) and second.has(value)) } by {
       if first.has(value) and second.has(value) { gap_is_divisible(first, second, divisor, value) }
@@ -53,7 +55,7 @@ fn meetings(first: Series, second: Series, start: Edge, end: Edge) -> List<Int> 
     return []
   }
 
-  // Both of these count in the first series' steps.
+  // The first series meets the second after `steps` steps, and then after every `spacing` more.
   spacing = second.step / divisor
   steps = (gap / divisor * inverse).floor_mod(spacing)
 
@@ -87,7 +89,8 @@ fn list_repeats(anchor: i128, period: i128, start: Edge, end: Edge) -> List<Int>
   found
 }
 
-// Returns the greatest common divisor, and a multiplier of `step` that leaves it as the remainder.
+// Returns the greatest common divisor, and a number of steps that ends that far above a multiple of
+// the modulus.
 fn euclid(step: Step, modulus: Step) -> (Step, Int) {
   claim step % result.0 == 0 and modulus % result.0 == 0
   claim 0 <= result.1 < modulus and (result.1 * step - result.0) % modulus == 0
