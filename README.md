@@ -85,4 +85,4 @@ These are only tested:
 - That the merges which Cost calls small store little, and that intersecting bands is quick. Its times and megabytes were measured by hand.
 - That a new project can add the package and run the example above (test/readme.sh).
 
-Tests also compare stepping, ranges, snapping and combining with plain lists and sets. To check it all, run `stet prove --thorough` and `stet test --thorough --scripts`. The proofs take four to six minutes on four cores the first time.
+Tests also compare stepping, ranges, snapping and combining with plain lists and sets. To check it all, run `stet prove --thorough` and `stet test --thorough --scripts`. The proofs take three to six minutes on four cores the first time.
