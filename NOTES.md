@@ -1,9 +1,7 @@
 # Notes
 
 ## Open questions
-- **Should a merge that's too large be refused?** `merge` can't fail, so long bands whose steps seldom line up use whatever memory they need, and may end the program (README.md, Cost). It could instead take a limit and fail past it, which every caller would have to handle. Or it could keep both bands and search them on each call, which would make steps and snaps slower.
-- **Which way does a tie go?** SPEC.md doesn't say. `:nearest` takes the higher rung, for negative numbers too, and `:nearest_ties_low` takes the lower.
-- **How far does an unbounded ladder go?** Rungs are Decimals of the user's choice, so it stops at the last rung that the type can hold. With 18 places, that makes 5 the top of a 1, 2, 5 ladder, so 9 snaps to 5 as its nearest rung, where it could instead fail with `:overflow`. A pattern at each power of ten needs a lower bound, since the type's places run out.
+None.
 
 ## Rules that always hold
 1. A ladder has exactly the rungs that I described, and every value sits exactly on one of them.
@@ -13,6 +11,10 @@
 5. Snapping never reverses the order of two inputs.
 6. Nothing is lost by a snap: the rung and the remainder add up to exactly my number, sum or product.
 7. A merged ladder has every rung of both and no others, and a ladder of shared rungs has just those on both.
+8. Writing any ladder and reading it back, in the same type, gives exactly the same rungs.
+9. A ladder that's read has exactly the rungs that its table describes.
+10. No text crashes the reader, and its cost goes by the text's length, never by the number of rungs.
+11. Comparing finds no difference just when the rungs are the same, and otherwise finds the lowest.
 
 ## Other rules
 - Bands may leave gaps, and may be negative. Bands that overlap by more than a shared end, or are out of order, are refused.
@@ -22,3 +24,11 @@
 - A number past an end snaps back to that end, unless the direction points away from the ladder.
 - A sum, a product or a number of another type that's out of the range of the ladder's type fails with `:overflow`, even if it could snap back to an end.
 - Unbounded ladders can be merged and intersected too, though SPEC.md only asks that of bounded ones.
+- A merge is never refused, however much memory it needs.
+- A tie for the nearest rung goes to the higher one for negative numbers too.
+- An endless ladder stops at the last rung that its type holds. With 18 places, 5 is the top of a 1, 2, 5 ladder, so 9 snaps to 5 as its nearest rung.
+- In a table, a `decades` row starts at its `from` and ends at its `to`, even if they aren't rungs, and the rows' order goes by those.
+- A `decades` row with no `to` covers every number below the next row's start. So with two places, `from 0.01 decades 1 4.7` is refused before `at 0.05`, because of 0.047.
+- A table with no rows is refused at line 1.
+- A byte order mark at the start of a table is ignored. A CR with no LF after it doesn't end a line or separate words.
+- A band that starts on the last rung of the one before may be written from its second rung, or that one to its last but one. A band that adds no rung may get no row, and one with a single rung may be written with `at`.
