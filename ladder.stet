@@ -9,6 +9,7 @@ must only panic explicitly
 
 import decimal
 import ./core/combine
+import ./core/compare
 import ./core/decades
 import ./core/exact
 import ./core/grid { Grid }
@@ -338,6 +339,13 @@ pub fn Ladder.intersect(self, other: Ladder<D>) -> Ladder<D>? {
   }
 
   Ladder<D>.of_grid(combine.combine(@grid.value, other.grid.value, :both))
+}
+
+// Comparing two ladders
+
+// The lowest value that's on just one of the two, or none if they have the same rungs.
+pub fn Ladder.first_difference(self, other: Ladder<D>) -> D? {
+  D.units(try compare.first_difference(@grid.value, other.grid.value))
 }
 
 // Printing

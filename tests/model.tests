@@ -47,3 +47,7 @@ pub fn snap(rungs: [i128], number: i128, direction: Direction) -> i128? {
     :nearest_ties_low => rungs.min_by(rung => ((rung - number).abs(), rung))
   }
 }
+
+pub fn first_difference(left: [Int], right: [Int]) -> Int? {
+  (left + right).filter(rung => left.has(rung) != right.has(rung)).min()
+}

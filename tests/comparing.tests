@@ -1,0 +1,63 @@
+import ladder { Band, Ladder }
+import ./helpers { Price, Whole, odds, values }
+import ./model { Few, Sketch, Small, Step }
+
+type Coin = Decimal(8)
+
+// Checks that the order of the two makes no difference.
+fn difference<D: Decimal>(left: Ladder<D>, right: Ladder<D>) -> D? {
+  found = left.first_difference(right)
+  expect right.first_difference(left) == found
+  found
+}
+
+fn endless<D: Decimal>(from: D, step: D) -> Ladder<D> {
+  Ladder<D>.from_bands([Band { from, step }])
+}
+
+test "how a ladder was built makes no difference" {
+  expect difference(odds(), Ladder<Price>.from_list(values(odds()))) is none
+
+  interleaved = endless<Price>(0, 0.02).merge(endless<Price>(0.01, 0.02))
+  expect difference(interleaved, endless<Price>(0, 0.01)) is none
+}
+
+test "endless bands are compared at once" {
+  expect difference(endless<Coin>(0, 0.33333333), endless<Coin>(0, 1)) == 0.33333333
+
+  holed = Ladder<Coin>.from_bands([
+    Band { from: 0, to: 90_000_000_000, step: 0.00000001 },
+    Band { from: 90_000_000_000.00000002, step: 0.00000001 },
+  ])
+
+  expect difference(endless<Coin>(0, 0.00000001), holed) == 90_000_000_000.00000001
+}
+
+test "a difference can be at either end of the type's range" {
+  (least, most) = (Whole(Int.min_value()), Whole(Int.max_value()))
+  everything = endless<Whole>(least, 1)
+  all_but_most = Ladder<Whole>.from_bands([Band { from: least, to: most - 1, step: 1 }])
+  expect difference(everything, everything) is none
+  expect difference(everything, endless<Whole>(least + 1, 1)) == least
+  expect difference(everything, all_but_most) == most
+
+  ends = Ladder<Whole>.from_list([least, most])
+  expect difference(ends, Ladder<Whole>.from_list([least])) == most
+}
+
+test "the first difference matches a search of every rung" (
+  common: Sketch,
+  first: Sketch,
+  second: Sketch,
+) {
+  found = difference(common.ladder().merge(first.ladder()), second.ladder().merge(common.ladder()))
+  expect found?.units
+    == model.first_difference(common.rungs() + first.rungs(), common.rungs() + second.rungs())
+}
+
+test "one rung that's added anywhere is found" (from: Small, steps: (Step, Step), added: Price) {
+  start = Price.units(from)
+  merged = endless(start, Price.units(steps.0)).merge(endless(start, Price.units(steps.1)))
+  found = difference(merged, merged.merge(Ladder<Price>.from_list([added])))
+  expect found == if merged.has(added) { none } else { added }
+}
