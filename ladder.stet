@@ -13,8 +13,10 @@ import ./core/compare
 import ./core/decades
 import ./core/exact
 import ./core/grid { Grid }
+import ./core/rows { Row }
 import ./core/run { Edge }
 import ./core/snapping { Target }
+import ./core/spelling
 
 // A ladder never changes, and its copies share their memory.
 pub type Ladder<D: Decimal> { grid: Frozen<Grid> } where grid.size() > 0
@@ -54,6 +56,12 @@ pub type BuildError =
   | start_not_positive
   | pattern_not_positive(Int)
   | too_many_places(Int)
+
+// Why a table was refused, and where. Every line counts, from 1.
+pub data TableError { line: Int, cause: TableCause }
+
+// README.md lists the cases.
+pub type TableCause = rows.Cause
 
 // Why a number couldn't be snapped. :overflow means that it, or its remainder, is out of D's range.
 pub type SnapError = no_rung_below | no_rung_above | overflow
@@ -341,6 +349,29 @@ pub fn Ladder.intersect(self, other: Ladder<D>) -> Ladder<D>? {
   Ladder<D>.of_grid(combine.combine(@grid.value, other.grid.value, :both))
 }
 
+// Tables
+
+// Reads text that has a row on each line, from low to high. README.md has all the rules.
+//     from 0.01 by 0.01  # This goes on until the next row starts.
+//     from 1 to 5 by 0.1 0.4
+//     from 5 to 100 decades 1 2 5
+//     at 470 510
+pub fn Ladder.from_table(text: Str) -> Ladder<D> fails TableError {
+  var found = List<Row>(), lines = List<Int>()
+  for index, content in text.lines() {
+    line = index + 1
+    row = spelling.read_row(content, D.places) catch cause { fail TableError { line, cause } }
+    found.push(row else continue)
+    lines.push(line)
+  }
+
+  built = rows.to_grid(found) catch fault {
+    fail TableError { line: lines[fault.at], cause: fault.cause }
+  }
+
+  Ladder<D>.of_grid(built) else fail TableError { line: 1, cause: :no_rungs }
+}
+
 // Comparing two ladders
 
 // The lowest value that's on just one of the two, or none if they have the same rungs.
@@ -365,6 +396,26 @@ pub BuildError is Shown {
       :start_not_positive => "a ladder of decades has to start above 0"
       :pattern_not_positive(at) => "the pattern's number at index {at} has to be more than 0"
       :too_many_places(at) => "a repeat of the number at index {at} has too many decimal places"
+    }
+  }
+}
+
+pub TableError is Shown {
+  fn text(self) -> LogLine {
+    match @cause {
+      :no_rungs => "the table has no rungs, since there's no row on line {@line} or after it"
+      :not_a_row => "line {@line} isn't a band, a pattern or a list"
+      :not_a_number => "line {@line} has something else where a number should be"
+      :too_many_places => "a number on line {@line} has too many decimal places"
+      :too_large => "a number on line {@line} is too large for the ladder's type"
+      :out_of_order => "the row on line {@line} starts too low to follow the one before it"
+      :step_not_positive => "each step on line {@line} has to be more than 0"
+      :end_not_a_rung => "the band on line {@line} doesn't end on one of its rungs"
+      :start_not_positive => "the pattern on line {@line} has to start above 0"
+      :pattern_not_positive => "each number of the pattern on line {@line} has to be more than 0"
+      :pattern_needs_more_places =>
+        "a rung of the pattern on line {@line} has too many decimal places"
+      :pattern_has_no_rung => "the pattern on line {@line} has no rung in its range"
     }
   }
 }

@@ -38,17 +38,8 @@ pub fn Grid.empty() -> Grid { Grid {} }
 pub fn Grid.of(values: [Int]) -> Grid {
   claim every value: Int { result.is_rung(value) == values.has(value) }
 
-  var grid = Grid.empty(), rungs = values.sorted()
-  rungs.dedup()
-
-  // The claim takes a long search without this step.
-  prove every value: Int { rungs.has(value) == values.has(value) }
-  if rungs.is_empty() { return grid }
-
-  start: Edge = rungs[0]
-  end: Edge = i128(rungs[rungs.size - 1]) + 1
-  run = Run.new(start, end, end - start, rungs)
-  grid.push(run)
+  var grid = Grid.empty()
+  if not values.is_empty() { grid.push(Run.of(values)) }
   grid
 }
 

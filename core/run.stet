@@ -37,6 +37,22 @@ pub fn Run.new(start: Edge, end: Edge, period: Period, take cycle: List<Int>) ->
   Run { start, end, period, cycle }
 }
 
+// The values may be in any order, and may repeat.
+pub fn Run.of(values: [Int]) -> Run {
+  require values.size > 0
+  claim every value: Int { result.has(value) == values.has(value) }
+
+  var rungs = values.sorted()
+  rungs.dedup()
+
+  // The claim takes a long search without this step.
+  prove every value: Int { rungs.has(value) == values.has(value) }
+
+  start: Edge = rungs[0]
+  end: Edge = i128(rungs[rungs.size - 1]) + 1
+  Run.new(start, end, end - start, rungs)
+}
+
 pub spec fn Run.has(self, value: Int) -> Bool {
   @start <= value < @end and @cycle.has(@start + (value - @start) % @period)
 }

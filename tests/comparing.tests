@@ -1,19 +1,6 @@
 import ladder { Band, Ladder }
-import ./helpers { Price, Whole, odds, values }
+import ./helpers { Coin, Price, Whole, difference, endless, odds, prices, values }
 import ./model { Few, Sketch, Small, Step }
-
-type Coin = Decimal(8)
-
-// Checks that the order of the two makes no difference.
-fn difference<D: Decimal>(left: Ladder<D>, right: Ladder<D>) -> D? {
-  found = left.first_difference(right)
-  expect right.first_difference(left) == found
-  found
-}
-
-fn endless<D: Decimal>(from: D, step: D) -> Ladder<D> {
-  Ladder<D>.from_bands([Band { from, step }])
-}
 
 test "how a ladder was built makes no difference" {
   expect difference(odds(), Ladder<Price>.from_list(values(odds()))) is none
@@ -60,4 +47,17 @@ test "one rung that's added anywhere is found" (from: Small, steps: (Step, Step)
   merged = endless(start, Price.units(steps.0)).merge(endless(start, Price.units(steps.1)))
   found = difference(merged, merged.merge(Ladder<Price>.from_list([added])))
   expect found == if merged.has(added) { none } else { added }
+}
+
+test "the holed band can come from a table" {
+  holed = Ladder<Coin>.from_table(
+    "from 0 to 90000000000 by 0.00000001\nfrom 90000000000.00000002 by 0.00000001"
+  )
+
+  expect difference(Ladder<Coin>.from_table("from 0 by 0.00000001"), holed)
+    == 90_000_000_000.00000001
+}
+
+test "bands can agree for longer than either one's cycle, and then differ" {
+  expect difference(prices("from 0 by 1 2 1"), prices("from 0 by 1 2 1 1 2")) == 9
 }

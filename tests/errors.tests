@@ -1,4 +1,4 @@
-import ladder { BuildError, NotOnLadder, SnapError }
+import ladder { BuildError, NotOnLadder, SnapError, TableCause, TableError }
 
 fn build_message(error: BuildError) -> Text { "{error}" }
 
@@ -22,3 +22,20 @@ test snap_message {
 }
 
 expect "{NotOnLadder {}}" == "the other value isn't on this ladder"
+
+fn table_message(cause: TableCause) -> Text { "{TableError { line: 7, cause }}" }
+
+test table_message {
+  :no_rungs                  => "the table has no rungs, since there's no row on line 7 or after it"
+  :not_a_row                 => "line 7 isn't a band, a pattern or a list"
+  :not_a_number              => "line 7 has something else where a number should be"
+  :too_many_places           => "a number on line 7 has too many decimal places"
+  :too_large                 => "a number on line 7 is too large for the ladder's type"
+  :out_of_order              => "the row on line 7 starts too low to follow the one before it"
+  :step_not_positive         => "each step on line 7 has to be more than 0"
+  :end_not_a_rung            => "the band on line 7 doesn't end on one of its rungs"
+  :start_not_positive        => "the pattern on line 7 has to start above 0"
+  :pattern_not_positive      => "each number of the pattern on line 7 has to be more than 0"
+  :pattern_needs_more_places => "a rung of the pattern on line 7 has too many decimal places"
+  :pattern_has_no_rung       => "the pattern on line 7 has no rung in its range"
+}

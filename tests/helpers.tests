@@ -2,12 +2,26 @@ import ladder { Band, Ladder, Rung }
 
 pub type Price = Decimal(2)
 pub type Whole = Decimal(0)
+pub type Coin = Decimal(8)
 
 pub fn rung<D: Decimal>(steps: Ladder<D>, value: D) -> Rung<D> {
   steps.rung(value) else panic("the test names a rung")
 }
 
 pub fn values<D: Decimal>(steps: Ladder<D>) -> List<D> { steps.rungs().map(found => found.value) }
+
+pub fn prices(text: Str) -> Ladder<Price> { Ladder<Price>.from_table(text) }
+
+// Checks that the order of the two makes no difference.
+pub fn difference<D: Decimal>(left: Ladder<D>, right: Ladder<D>) -> D? {
+  found = left.first_difference(right)
+  expect right.first_difference(left) == found
+  found
+}
+
+pub fn endless<D: Decimal>(from: D, step: D) -> Ladder<D> {
+  Ladder<D>.from_bands([Band { from, step }])
+}
 
 // The 350 odds that a betting exchange allows.
 pub fn odds() -> Ladder<Price> {
