@@ -372,6 +372,13 @@ pub fn Ladder.from_table(text: Str) -> Ladder<D> fails TableError {
   Ladder<D>.of_grid(built) else fail TableError { line: 1, cause: :no_rungs }
 }
 
+// Writes text from which from_table gets the same rungs, in proportion to the ladder's memory.
+pub fn Ladder.to_table(self) -> Text {
+  var text = ""
+  for row in rows.of_grid(@grid.value) { spelling.write_row(edit text, row, D.places) }
+  text
+}
+
 // Comparing two ladders
 
 // The lowest value that's on just one of the two, or none if they have the same rungs.

@@ -1,8 +1,8 @@
-// The rows of a table, apart from how they're spelled, and the grid that they describe.
+// The rows of a table, apart from how they're spelled, and how to get from them to a grid and back.
 
 import ./decades
 import ./grid { Grid }
-import ./run { Edge, Run }
+import ./run { Count, Edge, Run }
 
 pub type Numbers = List<Int> where it.size > 0
 
@@ -120,4 +120,37 @@ fn pattern_rungs(span: Span, pattern: Numbers, next: Int?) -> Numbers fails Caus
   rungs.retain(rung => rung < span.end(next))
   if rungs.is_empty() { fail :pattern_has_no_rung }
   rungs
+}
+
+// There's at most one row for each run, with no more numbers than two laps of its cycle.
+pub fn of_grid(rungs: Grid) -> List<Row> { rungs.runs.filter_map(of_run) }
+
+fn of_run(whole: Run) -> Row? {
+  count = whole.count_below(whole.end)
+  if count == 0 { return none }
+  if should_list(whole, count) {
+    return :list(List.filled_by(Int(count), index => whole.at(index)))
+  }
+
+  to: Int? = if whole.end == grid.past_highest { none } else { whole.at(count - 1) }
+  :band(Span { from: whole.cycle[0], to }, steps_of(whole))
+}
+
+fn should_list(whole: Run, count: Count) -> Bool {
+  // Its steps might not fit in an Int, and it comes round twice at most.
+  if whole.period > Int.max_value() { return true }
+
+  // An endless band is still written as one, even if its second rung is too large for the type.
+  is_endless = whole.end == grid.past_highest and whole.cycle.last() != Int.max_value()
+  count <= whole.cycle.size and not is_endless
+}
+
+fn steps_of(whole: Run) -> Numbers {
+  require whole.period <= Int.max_value()
+
+  next_lap = whole.cycle[0] + whole.period
+  List.filled_by(
+    whole.cycle.size,
+    at => Int((whole.cycle.get(at + 1) else next_lap) - whole.cycle[at]),
+  )
 }

@@ -49,3 +49,29 @@ fn read_number(word: Str, places: Places) -> Int fails Cause {
 fn is_digits(text: Str) -> Bool {
   not text.is_empty() and text.bytes.all(byte => byte.is_digit())
 }
+
+pub fn write_row(edit text: Text, row: Row, places: Places) {
+  match row {
+    :band(span, steps) => {
+      write_span(edit text, span, places)
+      write_numbers(edit text, " by", steps, places)
+    }
+    :pattern(span, pattern) => {
+      write_span(edit text, span, places)
+      write_numbers(edit text, " decades", pattern, places)
+    }
+    :list(values) => write_numbers(edit text, "at", values, places)
+  }
+
+  text.push('\n')
+}
+
+fn write_span(edit text: Text, span: Span, places: Places) {
+  write_numbers(edit text, "from", [span.from], places)
+  if span.to is some(to) { write_numbers(edit text, " to", [to], places) }
+}
+
+fn write_numbers(edit text: Text, label: Str, numbers: [Int], places: Places) {
+  text.add(label)
+  for number in numbers { text.add(" {decimal.text(number, places)}") }
+}

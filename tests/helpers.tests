@@ -23,6 +23,14 @@ pub fn endless<D: Decimal>(from: D, step: D) -> Ladder<D> {
   Ladder<D>.from_bands([Band { from, step }])
 }
 
+// Checks that the text reads back as the same rungs.
+pub fn written<D: Decimal>(steps: Ladder<D>) -> Text {
+  text = steps.to_table()
+  again = Ladder<D>.from_table(text)
+  expect again.size() == steps.size() and difference(again, steps) is none
+  text
+}
+
 // The 350 odds that a betting exchange allows.
 pub fn odds() -> Ladder<Price> {
   Ladder<Price>.from_bands([

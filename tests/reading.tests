@@ -1,5 +1,5 @@
 import ladder { Band, Ladder, TableCause, TableError }
-import ./helpers { Price, Whole, difference, endless, prices, rung, values }
+import ./helpers { Price, Whole, difference, endless, prices, rung, values, written }
 
 type Rate = Decimal(4)
 type Ether = Decimal(18)
@@ -26,6 +26,7 @@ test "a table of thresholds is read, whatever its line ends" {
   expect ticks.size() == 480
   expect rung(ticks, 2.98).distance_to(rung(ticks, 3.15)) == 5
   expect difference(ticks, options()) is none
+  expect written(ticks).lines().size == 3
   expect difference(prices(text.replace("from 3", "from 5")), options()) == 3.01
 }
 
@@ -44,7 +45,11 @@ test "several steps can describe a merge" {
   expect difference(merged, prices("from 0 by 0.02 0.02 0.01 0.01 0.02 0.02")) is none
 }
 
-fn rungs_of(text: Str) -> List<Price> { values(prices(text)) }
+// It stops at 100, since a thorough run damages these tables, which can make them endless.
+fn rungs_of(text: Str) -> List<Price> {
+  steps = prices(text)
+  List.filled_by(100, index => steps.rung_at(index)).filter_map(found => found?.value)
+}
 
 test rungs_of {
   "from -1 to 1.1 by 0.1 0.4 0.5"                  => [-1, -0.9, -0.5, 0, 0.1, 0.5, 1, 1.1]

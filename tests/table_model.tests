@@ -2,7 +2,7 @@
 // Everything counts in cents.
 
 import ladder { TableError }
-import ./helpers { Price, difference, prices }
+import ./helpers { Price, difference, prices, written }
 import ./model { Step }
 
 // The model lists a last row with no end only this far. Every other row ends below it.
@@ -157,4 +157,12 @@ test "two tables first differ where the model's rungs do" (
     some(expected) => expect found?.units == expected
     none => expect not (found is some(value) and value.units <= horizon)
   }
+}
+
+test "a table that's written again keeps the model's rungs" (sketches: TableSketch) {
+  rows = checked_rows(sketches)
+  if rows.is_empty() { return }
+
+  text = written(prices(text_of(rows)))
+  expect rungs_read(text) == judge(rows).rungs and text.lines().size <= rows.size
 }
