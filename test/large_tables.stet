@@ -30,6 +30,7 @@ fn main() {
   listed = List.filled_by(many, at => "{many - at}").join(" ")
 
   check("many rows", rows, "from 0 by 1", none)
+  check("many rows and a long cycle", rows, ones, none)
   check("long cycles that seldom line up", ones, "{ones} 1", none)
   check("a late step that differs", ones, "{ones} 2", many + 1)
   check("a long list", "at {listed}", "from 1 by 1", many + 1)

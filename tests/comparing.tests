@@ -61,3 +61,32 @@ test "the holed band can come from a table" {
 test "bands can agree for longer than either one's cycle, and then differ" {
   expect difference(prices("from 0 by 1 2 1"), prices("from 0 by 1 2 1 1 2")) == 9
 }
+
+type Steps = List<Step> where 1 <= it.size <= 5
+
+// The band from 0 by these steps, cut into rows of these lengths and then an endless one, which is
+// moved up by `late`. It also returns where that row would have started.
+fn in_pieces(steps: Steps, lengths: [Few], late: Int) -> (Ladder<Whole>, Whole) {
+  var text = "", rung = 0, cycle: List<Step> = copy steps
+  for length in lengths {
+    (from, needed) = (rung, spell(cycle.first_items(length + 1)))
+    for _ in 0..=length {
+      rung += cycle[0]
+      cycle = cycle[1..] + [cycle[0]]
+    }
+
+    text.add("from {from} to {rung - cycle[cycle.size - 1]} by {needed}\n")
+  }
+
+  (Ladder<Whole>.from_table("{text}from {rung + late} by {spell(cycle)}"), Whole(rung))
+}
+
+fn spell(steps: [Step]) -> Text { steps.map(step => "{step}").join(" ") }
+
+test "a band that's cut into rows differs only if one is moved" (steps: Steps, lengths: List<Few>) {
+  whole = in_pieces(steps, [], 0).0
+  expect difference(whole, in_pieces(steps, lengths, 0).0) is none
+
+  (moved, lost) = in_pieces(steps, lengths + [3], 1)
+  expect difference(whole, moved) == lost
+}
