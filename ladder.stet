@@ -383,6 +383,11 @@ pub fn Ladder.to_table(self) -> Text {
 
 // The lowest value that's on just one of the two, or none if they have the same rungs.
 pub fn Ladder.first_difference(self, other: Ladder<D>) -> D? {
+  claim if result is some(found) { @is_rung(found.units) != other.is_rung(found.units) }
+  claim every units: Int {
+    if @is_rung(units) != other.is_rung(units) { result is some(found) and found.units <= units }
+  }
+
   D.units(try compare.first_difference(@grid.value, other.grid.value))
 }
 

@@ -208,6 +208,16 @@ pub proof fn a_limit_is_never_crossed<D: Decimal>(start: Rung<D>, amount: D) {
   claim if start.minus(amount, :ceiling) returns snapped { snapped.rung.value >= difference }
 }
 
+// Someone who's told that a new table changes nothing, or nothing below some value, is never left
+// with a value there that only one of the tables allows.
+pub proof fn no_change_goes_unseen<D: Decimal>(before: Ladder<D>, after: Ladder<D>, value: D) {
+  claim if before.has(value) != after.has(value) {
+    before.first_difference(after) is some(found) and found <= value
+  }
+
+  claim before.first_difference(after) == after.first_difference(before)
+}
+
 // The rest count in units that have the places of both D and F, as a product does.
 
 spec fn one<D: Decimal>() -> Int { Int(10).power(D.places) }
@@ -351,7 +361,7 @@ pub fn ladder_calls_always_end<D: Decimal>(
 
   _ = (steps.size(), steps.bottom(), steps.top(), steps.rung_at(index))
   _ = (steps.has(value), steps.rung(value), steps.rungs(from, to), range.next())
-  _ = (steps.merge(other), steps.intersect(other))
+  _ = (steps.merge(other), steps.intersect(other), steps.first_difference(other))
 }
 
 pub fn rung_calls_always_end<D: Decimal>(

@@ -41,6 +41,7 @@ fn use_ladder<D: Decimal>(value: D) {
     a_difference_is_snapped(rung, value, :nearest, rung.value)
     a_sum_ends_as_a_snap_does(rung, value, value, :nearest, :overflow)
     a_limit_is_never_crossed(rung, value)
+    no_change_goes_unseen(steps, steps, value)
   }
 
   use_pair<D, Whole>(rung, 0)
