@@ -30,6 +30,15 @@ pub type Cause =
 pub data Fault { at: Int, cause: Cause }
 
 pub fn Row.span(self) -> Span {
+  claim never panics
+  claim match self {
+    :band(span, _) | :pattern(span, _) => result == span
+    :list(values) => result.to is some(to)
+      and values.has(result.from)
+      and values.has(to)
+      and every value in values { result.from <= value <= to }
+  }
+
   match self {
     :band(span, _) | :pattern(span, _) => span
     :list(values) => Span { from: values.min() else panic("a list isn't empty"), to: values.max() }
@@ -42,8 +51,23 @@ fn Span.can_follow(self, previous: Span) -> Bool {
 
 // The grid is empty if there are no rows.
 pub fn to_grid(rows: [Row]) -> Grid fails Fault {
+  claim succeeds == every at in 0..rows.size { is_sound(rows, at) }
+  claim if fails fault { is_fault(rows, fault.at, fault.cause) }
+  claim if succeeds {
+    every value: Int { result.is_rung(value) == describes(rows, value) }
+  }
+
   var runs = List<Run>()
   for at, row in rows {
+    invariant runs.size == at and can_join(runs)
+    invariant if 0 < at < rows.size { runs[at - 1].end <= rows[at].span().from + 1 }
+    invariant every earlier in 0..at { is_sound(rows, earlier) }
+    invariant every earlier in 0..at {
+      every value: Int {
+        runs[earlier].has(value) == rows[earlier].has(next_start(rows, earlier), value)
+      }
+    }
+
     next = rows.get(at + 1)?.span()
     if next is some(span) and not span.can_follow(row.span()) {
       fail Fault { at: at + 1, cause: :out_of_order }
@@ -58,8 +82,20 @@ pub fn to_grid(rows: [Row]) -> Grid fails Fault {
 // Each run starts on a rung, so if it starts on the last of the run before, that one can give it
 // up.
 fn join(runs: [Run]) -> Grid {
+  proved require can_join(runs)
+  claim every value: Int {
+    result.is_rung(value) == any whole in runs { whole.has(value) }
+  }
+
   var joined = Grid.empty()
   for at, whole in runs {
+    invariant at == runs.size or joined.end() <= runs[at].start
+    invariant every value: Int {
+      if runs.get(at)?.start != value {
+        joined.is_rung(value) == any earlier in 0..at { runs[earlier].has(value) }
+      }
+    }
+
     end = min(whole.end, runs.get(at + 1)?.start else grid.past_highest)
     if whole.start < end {
       joined.push(Run.new(whole.start, end, whole.period, whole.cycle))
@@ -71,6 +107,16 @@ fn join(runs: [Run]) -> Grid {
 
 // `next` is where the next row starts, if there is one.
 fn Row.to_run(self, next: Int?) -> Run fails Cause {
+  proved require @span().can_precede(next)
+  claim succeeds == @is_sound(next)
+  claim if fails cause { @has_fault(next, cause) }
+  claim if succeeds {
+    result.has(result.start)
+      and @span().from <= result.start
+      and result.end <= @span().end(next)
+      and every value: Int { result.has(value) == @has(next, value) }
+  }
+
   match self {
     :band(span, steps) => band_run(span, steps, next)
     :pattern(span, pattern) => Run.of(pattern_rungs(span, pattern, next))
@@ -83,6 +129,21 @@ fn Span.end(self, next: Int?) -> Edge {
 }
 
 fn band_run(span: Span, steps: Numbers, next: Int?) -> Run fails Cause {
+  proved require span.can_precede(next)
+  claim succeeds == (are_positive(steps) and ends_on_a_rung(span, steps))
+  claim if fails cause {
+    cause == if are_positive(steps) { Cause.end_not_a_rung } else { Cause.step_not_positive }
+  }
+
+  claim if succeeds {
+    result.start == span.from
+      and result.end == span.end(next)
+      and result.has(span.from)
+      and every value: Int {
+        result.has(value) == (span.covers(next, value) and is_reached(steps, value - span.from))
+      }
+  }
+
   if steps.any(step => step <= 0) { fail :step_not_positive }
   if span.to is some(to) and to < span.from { fail :end_not_a_rung }
 
@@ -95,8 +156,18 @@ fn band_run(span: Span, steps: Numbers, next: Int?) -> Run fails Cause {
 }
 
 fn repeat_steps(start: Int, end: Edge, steps: Numbers) -> Run {
+  proved require start < end and are_positive(steps)
+  claim result.start == start and result.end == end and result.has(start)
+  claim every value: Int {
+    result.has(value) == (start <= value < end and is_reached(steps, value - start))
+  }
+
   var cycle = List<Int>(), offset: i128 = 0
-  for step in steps {
+  for at, step in steps {
+    invariant cycle.size == at and offset == steps[..at].sum() and at <= offset < 1 << 65
+    invariant every taken in 0..at { cycle[taken] == start + steps[..taken].sum() }
+    invariant run.is_rising(cycle) and every rung in cycle { start <= rung < start + offset }
+
     if start + offset >= end { break }
     cycle.push(Int(start + offset))
     offset += step
@@ -107,12 +178,28 @@ fn repeat_steps(start: Int, end: Edge, steps: Numbers) -> Run {
 }
 
 fn pattern_rungs(span: Span, pattern: Numbers, next: Int?) -> Numbers fails Cause {
+  claim succeeds == Row.pattern(span, pattern).is_sound(next)
+  claim if fails cause { Row.pattern(span, pattern).has_fault(next, cause) }
+  claim if succeeds {
+    every value: Int {
+      result.has(value) == (span.covers(next, value) and is_repeat(pattern, value))
+    }
+  }
+
   if span.from <= 0 { fail :start_not_positive }
 
   // This includes the next row's start, so as to catch a repeat that's less than a unit below it.
   high = span.to else next else Int.max_value()
   var rungs = List<Int>()
-  for number in pattern {
+  for at, number in pattern {
+    invariant every earlier in pattern[..at] {
+      earlier > 0 and not needs_more_places(earlier, span, next)
+    }
+
+    invariant every value: Int {
+      rungs.has(value) == (span.from <= value <= high and is_repeat(pattern[..at], value))
+    }
+
     if number <= 0 { fail :pattern_not_positive }
     rungs.extend(decades.repeats(number, span.from, high) else fail :pattern_needs_more_places)
   }
@@ -153,4 +240,107 @@ fn steps_of(whole: Run) -> Numbers {
     whole.cycle.size,
     at => Int((whole.cycle.get(at + 1) else next_lap) - whole.cycle[at]),
   )
+}
+
+// Terms for the claims
+
+// Whether a value is a rung of one of the rows.
+pub spec fn describes(rows: [Row], value: Int) -> Bool {
+  any at in 0..rows.size { rows[at].has(next_start(rows, at), value) }
+}
+
+pub spec fn next_start(rows: [Row], at: Int) -> Int? {
+  if 0 <= at + 1 < rows.size { rows[at + 1].span().from } else { none }
+}
+
+pub spec fn Row.has(self, next: Int?, value: Int) -> Bool {
+  match self {
+    :band(span, steps) => span.covers(next, value) and is_reached(steps, value - span.from)
+    :pattern(span, pattern) => span.covers(next, value) and is_repeat(pattern, value)
+    :list(values) => values.has(value)
+  }
+}
+
+pub spec fn Span.covers(self, next: Int?, value: Int) -> Bool {
+  if @to is some(to) { return @from <= value <= to }
+  @from <= value and not (next is some(start) and value >= start)
+}
+
+pub spec fn Span.can_precede(self, next: Int?) -> Bool {
+  start = next else return true
+  if @to is some(to) { start >= to } else { start > @from }
+}
+
+// Whether a distance is some whole laps of the steps, and then the first few of them.
+pub spec fn is_reached(steps: [Int], distance: Int) -> Bool {
+  steps.sum() > 0 and any taken in 0..steps.size { distance % steps.sum() == steps[..taken].sum() }
+}
+
+pub spec fn is_repeat(pattern: [Int], value: Int) -> Bool {
+  any number in pattern { decades.significant(number) == decades.significant(value) }
+}
+
+// Whether a row follows the rules, and the next doesn't start too low.
+pub spec fn is_sound(rows: [Row], at: Int) -> Bool {
+  next = next_start(rows, at)
+  rows.get(at) is some(row) and row.is_sound(next) and row.span().can_precede(next)
+}
+
+pub spec fn Row.is_sound(self, next: Int?) -> Bool {
+  match self {
+    :band(span, steps) => are_positive(steps) and ends_on_a_rung(span, steps)
+    :pattern(span, pattern) => span.from > 0
+      and every number in pattern { number > 0 and not needs_more_places(number, span, next) }
+      and any value: Int { @has(next, value) }
+    :list(_) => true
+  }
+}
+
+// Whether what a refusal says about a row is true.
+pub spec fn is_fault(rows: [Row], at: Int, cause: Cause) -> Bool {
+  row = rows.get(at) else return false
+  if cause is :out_of_order {
+    return at > 0 and not rows[at - 1].span().can_precede(row.span().from)
+  }
+
+  row.has_fault(next_start(rows, at), cause)
+}
+
+pub spec fn Row.has_fault(self, next: Int?, cause: Cause) -> Bool {
+  match (self, cause) {
+    (:band(_, steps), :step_not_positive) => not are_positive(steps)
+    (:band(span, steps), :end_not_a_rung) => not ends_on_a_rung(span, steps)
+    (:pattern(span, _), :start_not_positive) => span.from <= 0
+    (:pattern(_, pattern), :pattern_not_positive) => not are_positive(pattern)
+    (:pattern(span, pattern), :pattern_needs_more_places) => any number in pattern {
+      needs_more_places(number, span, next)
+    }
+    (:pattern(_, _), :pattern_has_no_rung) => every value: Int { not @has(next, value) }
+    else => false
+  }
+}
+
+pub spec fn are_positive(numbers: [Int]) -> Bool {
+  every number in numbers { number > 0 }
+}
+
+pub spec fn ends_on_a_rung(span: Span, steps: [Int]) -> Bool {
+  to = span.to else return true
+  to >= span.from and is_reached(steps, to - span.from)
+}
+
+// A repeat that isn't whole can't equal the next row's start, so the range may as well include
+// that.
+pub spec fn needs_more_places(number: Int, span: Span, next: Int?) -> Bool {
+  decades.has_fraction(
+    decades.significant(number),
+    span.from,
+    span.to else next else Int.max_value(),
+  )
+}
+
+spec fn can_join(runs: [Run]) -> Bool {
+  every at in 0..runs.size {
+    runs[at].has(runs[at].start) and (at == 0 or runs[at - 1].end <= runs[at].start + 1)
+  }
 }

@@ -41,6 +41,7 @@ pub fn Run.new(start: Edge, end: Edge, period: Period, take cycle: List<Int>) ->
 pub fn Run.of(values: [Int]) -> Run {
   require values.size > 0
   claim every value: Int { result.has(value) == values.has(value) }
+  claim values.has(result.start) and values.has(result.end - 1)
 
   var rungs = values.sorted()
   rungs.dedup()
