@@ -210,16 +210,60 @@ fn pattern_rungs(span: Span, pattern: Numbers, next: Int?) -> Numbers fails Caus
 }
 
 // There's at most one row for each run, with no more numbers than two laps of its cycle.
-pub fn of_grid(rungs: Grid) -> List<Row> { rungs.runs.filter_map(of_run) }
+pub fn of_grid(rungs: Grid) -> List<Row> {
+  claim result.size <= rungs.runs.size and every at in 0..result.size { is_sound(result, at) }
+  claim every value: Int { describes(result, value) == rungs.is_rung(value) }
 
-fn of_run(whole: Run) -> Row? {
-  count = whole.count_below(whole.end)
-  if count == 0 { return none }
-  if should_list(whole, count) {
-    return :list(List.filled_by(Int(count), index => whole.at(index)))
+  var rows = List<Row>()
+  for at, whole in rungs.runs {
+    invariant rows.size <= at
+      and every row in rows { row.is_sound(none) and row is not :pattern(_, _) }
+    invariant every later in 1..rows.size { rows[later - 1].ends_below(rows[later].span().from) }
+    invariant if at < rungs.runs.size and rows.last() is some(row) {
+      row.ends_below(rungs.runs[at].start)
+    }
+
+    invariant every value: Int {
+      (any row in rows { row.has(none, value) })
+        == any earlier in 0..at { rungs.runs[earlier].has(value) }
+    }
+
+    if of_run(rungs, whole) is some(row) { rows.push(row) }
   }
 
-  to: Int? = if whole.end == grid.past_highest { none } else { whole.at(count - 1) }
+  rows
+}
+
+fn of_run(rungs: Grid, whole: Run) -> Row? {
+  proved require every value: Int {
+    whole.has(value) == (whole.start <= value < whole.end and rungs.is_rung(value))
+  }
+
+  claim every value: Int {
+    (result is some(row) and row.has(none, value)) == whole.has(value)
+  }
+
+  claim if result is some(row) {
+    row.is_sound(none)
+      and row is not :pattern(_, _)
+      and row.span().from >= whole.start
+      and (whole.end == grid.past_highest or row.ends_below(whole.end))
+  }
+
+  proof grid.ranks_follow_values(rungs)
+  proof grid.rank_splits_at(rungs, whole.start)
+  proof grid.rank_splits_at(rungs, whole.end)
+  count = rungs.count_between(whole.start, whole.end)
+  if count == 0 { return none }
+
+  last = rungs.at(rungs.count_below(whole.end) - 1)
+  prove whole.has(last) and every value: Int {
+    if whole.has(value) { value <= last }
+  }
+
+  if should_list(whole, count) { return :list(rungs.between(whole.start, whole.end)) }
+
+  to: Int? = if whole.end == grid.past_highest { none } else { last }
   :band(Span { from: whole.cycle[0], to }, steps_of(whole))
 }
 
@@ -234,12 +278,23 @@ fn should_list(whole: Run, count: Count) -> Bool {
 
 fn steps_of(whole: Run) -> Numbers {
   require whole.period <= Int.max_value()
+  claim are_positive(result)
+  claim every value: Int {
+    whole.has(value)
+      == (whole.cycle[0] <= value < whole.end and is_reached(result, value - whole.cycle[0]))
+  }
 
   next_lap = whole.cycle[0] + whole.period
-  List.filled_by(
-    whole.cycle.size,
-    at => Int((whole.cycle.get(at + 1) else next_lap) - whole.cycle[at]),
-  )
+  var steps = List<Int>()
+  for at, rung in whole.cycle {
+    invariant steps.size == at and are_positive(steps)
+    invariant steps.sum() == (whole.cycle.get(at) else next_lap) - whole.cycle[0]
+    invariant every taken in 0..at { steps[..taken].sum() == whole.cycle[taken] - whole.cycle[0] }
+
+    steps.push(Int((whole.cycle.get(at + 1) else next_lap) - rung))
+  }
+
+  steps
 }
 
 // Terms for the claims
@@ -344,3 +399,5 @@ spec fn can_join(runs: [Run]) -> Bool {
     runs[at].has(runs[at].start) and (at == 0 or runs[at - 1].end <= runs[at].start + 1)
   }
 }
+
+spec fn Row.ends_below(self, limit: Int) -> Bool { @span().to is some(to) and to < limit }
