@@ -13,7 +13,7 @@ import ./core/compare
 import ./core/decades
 import ./core/exact
 import ./core/grid { Grid }
-import ./core/rows { Row }
+import ./core/rows
 import ./core/run { Edge }
 import ./core/snapping { Target }
 import ./core/spelling
@@ -357,27 +357,34 @@ pub fn Ladder.intersect(self, other: Ladder<D>) -> Ladder<D>? {
 //     from 5 to 100 decades 1 2 5
 //     at 470 510
 pub fn Ladder.from_table(text: Str) -> Ladder<D> fails TableError {
-  var found = List<Row>(), lines = List<Int>()
-  for index, content in text.lines() {
-    line = index + 1
-    row = spelling.read_row(content, D.places) catch cause { fail TableError { line, cause } }
-    found.push(row else continue)
-    lines.push(line)
+  claim succeeds
+    == (spelling.read(text, D.places) returns sheet
+      and sheet.rows.size > 0
+      and every at in 0..sheet.rows.size { rows.is_sound(sheet.rows, at) })
+  claim if succeeds {
+    spelling.read(text, D.places) returns sheet
+      and every units: Int { result.is_rung(units) == rows.describes(sheet.rows, units) }
   }
 
-  built = rows.to_grid(found) catch fault {
-    fail TableError { line: lines[fault.at], cause: fault.cause }
+  claim if fails error and spelling.read(text, D.places) returns sheet {
+    (error.cause is :no_rungs and sheet.rows.is_empty()) or any at, index in sheet.lines {
+      error.line == index + 1 and rows.is_fault(sheet.rows, at, error.cause)
+    }
+  }
+
+  sheet = spelling.read(text, D.places) catch fault {
+    fail TableError { line: fault.at + 1, cause: fault.cause }
+  }
+
+  built = rows.to_grid(sheet.rows) catch fault {
+    fail TableError { line: sheet.lines[fault.at] + 1, cause: fault.cause }
   }
 
   Ladder<D>.of_grid(built) else fail TableError { line: 1, cause: :no_rungs }
 }
 
 // Writes text from which from_table gets the same rungs, in proportion to the ladder's memory.
-pub fn Ladder.to_table(self) -> Text {
-  var text = ""
-  for row in rows.of_grid(@grid.value) { spelling.write_row(edit text, row, D.places) }
-  text
-}
+pub fn Ladder.to_table(self) -> Text { spelling.write(rows.of_grid(@grid.value), D.places) }
 
 // Comparing two ladders
 

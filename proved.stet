@@ -208,6 +208,10 @@ pub proof fn a_limit_is_never_crossed<D: Decimal>(start: Rung<D>, amount: D) {
   claim if start.minus(amount, :ceiling) returns snapped { snapped.rung.value >= difference }
 }
 
+pub proof fn a_table_reads_back<D: Decimal>(steps: Ladder<D>, value: D) {
+  claim Ladder<D>.from_table(steps.to_table()).has(value) == steps.has(value)
+}
+
 // Someone who's told that a new table changes nothing, or nothing below some value, is never left
 // with a value there that only one of the tables allows.
 pub proof fn no_change_goes_unseen<D: Decimal>(before: Ladder<D>, after: Ladder<D>, value: D) {
@@ -345,6 +349,14 @@ pub fn building_always_ends<D: Decimal>(bands: [Band<D>], values: [D], from: D, 
   _ = Ladder<D>.from_bands(bands) catch _ {}
   _ = Ladder<D>.from_list(values) catch _ {}
   _ = Ladder<D>.from_decades(values, from, to) catch _ {}
+}
+
+pub fn table_calls_always_end<D: Decimal>(text: Str, steps: Ladder<D>) {
+  claim never panics
+  claim terminates
+
+  _ = Ladder<D>.from_table(text) catch _ {}
+  _ = steps.to_table()
 }
 
 pub fn ladder_calls_always_end<D: Decimal>(

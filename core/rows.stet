@@ -26,8 +26,8 @@ pub type Cause =
   | pattern_needs_more_places
   | pattern_has_no_rung
 
-// `at` is the row's position among the rows.
-pub data Fault { at: Int, cause: Cause }
+// `at` is the index of the row or the line that's at fault.
+pub data Fault { at: Size, cause: Cause }
 
 pub fn Row.span(self) -> Span {
   claim never panics

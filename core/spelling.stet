@@ -1,16 +1,64 @@
 // How a table's rows are spelled as text.
 
 import decimal { Places }
-import ./rows { Cause, Numbers, Row, Span }
+import ./rows { Cause, Fault, Numbers, Row, Span }
 
-const blanks = ascii_set(" \t")
+// `lines` has the index of each row's line.
+pub data Sheet { rows: List<Row>, lines: List<Size> } where rows.size == lines.size
+
+// A fault's position is the index of its line.
+pub fn read(text: Str, places: Places) -> Sheet fails Fault {
+  claim every written: List<Row> {
+    if text == text_of(written, places) { succeeds and result.rows == written }
+  }
+
+  contents = text.lines()
+  prove every written: List<Row> {
+    if text == text_of(written, places) { contents == written.map(row => line_of(row, places)) }
+  } by {
+    lines_come_apart(written, places)
+  }
+
+  var found = List<Row>(), lines = List<Size>()
+  for at, content in contents {
+    invariant found.size == lines.size
+    invariant every written: List<Row> {
+      if text == text_of(written, places) { found == written[..at] }
+    }
+
+    row = read_row(content, places) catch cause { fail Fault { at, cause } }
+    found.push(row else continue)
+    lines.push(at)
+  }
+
+  Sheet { rows: found, lines }
+}
 
 // Returns none for a line that's blank, or has only a comment.
-pub fn read_row(line: Str, places: Places) -> Row? fails Cause {
-  words = line.cut('#').0.split_in(blanks).filter(word => not word.is_empty())
+fn read_row(line: Str, places: Places) -> Row? fails Cause {
+  claim every row: Row {
+    if line == line_of(row, places) { succeeds and result == row }
+  }
+
+  spaced = line.cut('#').0.replace("\t", " ")
+  words = spaced.split(' ').filter(word => not word.is_empty())
+  prove every row: Row {
+    if line == line_of(row, places) { words == words_of(row, places) }
+  } by {
+    words_are_plain(row, places)
+    words_come_apart(words_of(row, places))
+  }
+
+  if words.is_empty() { none } else { read_words(words, places) }
+}
+
+fn read_words(words: [Str], places: Places) -> Row fails Cause {
+  claim every row: Row {
+    if words == words_of(row, places) { succeeds and result == row }
+  }
+
   match words {
-    [] => none
-    ["at", ..] => Row.list(read_numbers(words[1..], places))
+    ["at", ..] => :list(read_numbers(words[1..], places))
     ["from", from, "to", to, ..] => {
       span = Span { from: read_number(from, places), to: read_number(to, places) }
       read_repeating(span, words[4..], places)
@@ -23,6 +71,16 @@ pub fn read_row(line: Str, places: Places) -> Row? fails Cause {
 
 // Reads what comes after a row's span.
 fn read_repeating(span: Span, words: [Str], places: Places) -> Row fails Cause {
+  claim every numbers: Numbers {
+    if words == labeled("by", numbers, places) { succeeds and result == :band(span, numbers) }
+  }
+
+  claim every numbers: Numbers {
+    if words == labeled("decades", numbers, places) {
+      succeeds and result == :pattern(span, numbers)
+    }
+  }
+
   match words {
     ["by", ..] => :band(span, read_numbers(words[1..], places))
     ["decades", ..] => :pattern(span, read_numbers(words[1..], places))
@@ -31,11 +89,19 @@ fn read_repeating(span: Span, words: [Str], places: Places) -> Row fails Cause {
 }
 
 fn read_numbers(words: [Str], places: Places) -> Numbers fails Cause {
+  claim every numbers: Numbers {
+    if words == numerals(numbers, places) { succeeds and result == numbers }
+  }
+
   if words.is_empty() { fail :not_a_row }
   words.map(word => read_number(word, places))
 }
 
 fn read_number(word: Str, places: Places) -> Int fails Cause {
+  claim every units: Int {
+    if word == fixed_point_text(units, places) { succeeds and result == units }
+  }
+
   // decimal.read would also take +1, .5, 1. and 1e3.
   (whole, after_point) = word.trim_prefix("-").cut('.')
   fraction = after_point else "0"
@@ -50,7 +116,17 @@ fn is_digits(text: Str) -> Bool {
   not text.is_empty() and text.bytes.all(byte => byte.is_digit())
 }
 
-pub fn write_row(edit text: Text, row: Row, places: Places) {
+pub fn write(written: [Row], places: Places) -> Text {
+  claim result == text_of(written, places)
+
+  var text = ""
+  for row in written { write_row(edit text, row, places) }
+  text
+}
+
+fn write_row(edit text: Text, row: Row, places: Places) {
+  claim text == old text + line_of(row, places) + "\n"
+
   match row {
     :band(span, steps) => {
       write_span(edit text, span, places)
@@ -67,11 +143,80 @@ pub fn write_row(edit text: Text, row: Row, places: Places) {
 }
 
 fn write_span(edit text: Text, span: Span, places: Places) {
+  claim text == old text + span_words(span, places).join(" ")
+
   write_numbers(edit text, "from", [span.from], places)
   if span.to is some(to) { write_numbers(edit text, " to", [to], places) }
 }
 
 fn write_numbers(edit text: Text, label: Str, numbers: [Int], places: Places) {
+  claim text == old text + labeled(label, numbers, places).join(" ")
+
   text.add(label)
-  for number in numbers { text.add(" {decimal.text(number, places)}") }
+  for at, number in numbers {
+    invariant text == old text + labeled(label, numbers[..at], places).join(" ")
+
+    text.add(" {decimal.text(number, places)}")
+  }
+}
+
+// Terms for the claims
+
+pub spec fn text_of(written: [Row], places: Int) -> [u8] {
+  written.flat_map(row => line_of(row, places) + "\n")
+}
+
+pub spec fn line_of(row: Row, places: Int) -> [u8] { words_of(row, places).join(" ") }
+
+pub spec fn words_of(row: Row, places: Int) -> [[u8]] {
+  match row {
+    :band(span, steps) => span_words(span, places) + labeled("by", steps, places)
+    :pattern(span, pattern) => span_words(span, places) + labeled("decades", pattern, places)
+    :list(values) => labeled("at", values, places)
+  }
+}
+
+pub spec fn span_words(span: Span, places: Int) -> [[u8]] {
+  labeled("from", [span.from], places)
+    + if span.to is some(to) { labeled("to", [to], places) } else { [] }
+}
+
+pub spec fn labeled(label: [u8], numbers: [Int], places: Int) -> [[u8]] {
+  [label] + numerals(numbers, places)
+}
+
+pub spec fn numerals(numbers: [Int], places: Int) -> [[u8]] {
+  numbers.map(number => fixed_point_text(number, places))
+}
+
+// Whether a word has nothing that would end it, or its line. All of those come before $ in ASCII.
+spec fn is_plain(word: [u8]) -> Bool {
+  word.size > 0 and every byte in word { '$' <= byte <= 'z' }
+}
+
+proof fn words_are_plain(row: Row, places: Places) {
+  claim words_of(row, places).size > 0 and every word in words_of(row, places) { is_plain(word) }
+  claim every byte in line_of(row, places) { byte == ' ' or '$' <= byte <= 'z' }
+}
+
+proof fn words_come_apart(words: [[u8]]) {
+  require words.size > 0, every word in words { is_plain(word) }
+  decreases words.size
+  claim words.join(" ").parts(' ') == words
+
+  if words.size > 1 {
+    words_come_apart(words[1..])
+    parts_join(words[0], ' ', words[1..].join(" "))
+  }
+}
+
+proof fn lines_come_apart(written: [Row], places: Places) {
+  decreases written.size
+  claim text_of(written, places).line_list() == written.map(row => line_of(row, places))
+  claim every byte in text_of(written, places) { byte <= 'z' }
+
+  if written.size > 0 {
+    words_are_plain(written[0], places)
+    lines_come_apart(written[1..], places)
+  }
 }
