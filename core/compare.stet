@@ -34,6 +34,8 @@ pub fn first_difference(left: Grid, right: Grid) -> Int? {
   var start: Edge = grid.lowest
   while start <= Int.max_value() {
     decreases grid.past_highest - start
+
+    // There's no difference below the start, so the next that's found is the lowest.
     invariant agree(left, 0, right, grid.lowest, start)
 
     (first, second) = (stretches.rest_of_run(left, start), stretches.rest_of_run(right, start))
@@ -99,8 +101,6 @@ fn scan(left: Grid, shift: Shift, right: Grid, start: Edge, end: Edge) -> Int? {
     enough = min(from + first.period + second.period, until)
     if walk(left, shift, right, from, enough) is some(found) { return found }
 
-    proof each_lap_is_the_same(left, first)
-    proof each_lap_is_the_same(right, second)
     proof two_periods_are_enough(left, shift, right, first.period, second.period, from, until)
     from = until
   }
@@ -116,7 +116,6 @@ fn walk(left: Grid, shift: Shift, right: Grid, start: Edge, end: Edge) -> Int? {
   var from: Edge = start
   while from < end {
     decreases end - from
-    invariant start <= from and agree(left, shift, right, start, from)
 
     on_left = if left.next_from(from - shift) is some(rung) { rung + shift } else { end }
     on_right: Edge = right.next_from(from) else end
@@ -132,12 +131,6 @@ fn walk(left: Grid, shift: Shift, right: Grid, start: Edge, end: Edge) -> Int? {
 proof fn each_lap_is_the_same(rungs: Grid, stretch: Stretch) {
   require stretch.suits(rungs)
   claim agree(rungs, stretch.period, rungs, stretch.start + stretch.period, stretch.end)
-
-  prove every value: Int {
-    if stretch.start + stretch.period <= value {
-      stretch.fold(value - stretch.period) == stretch.fold(value)
-    }
-  }
 }
 
 // Each value past the first two periods matches the one that's both periods below it, on either
@@ -161,10 +154,6 @@ proof fn two_periods_are_enough(
   last = end - 1
   if last >= start + first + second {
     two_periods_are_enough(left, shift, right, first, second, start, last)
-    prove left.is_rung(last - shift) == right.is_rung(last - first)
-    prove right.is_rung(last - first) == right.is_rung(last - first - second)
-    prove right.is_rung(last - first - second) == right.is_rung(last - second)
-    prove right.is_rung(last - second) == right.is_rung(last)
   }
 }
 

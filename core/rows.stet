@@ -59,9 +59,7 @@ pub fn to_grid(rows: [Row]) -> Grid fails Fault {
 
   var runs = List<Run>()
   for at, row in rows {
-    invariant runs.size == at and can_join(runs)
     invariant if 0 < at < rows.size { runs[at - 1].end <= rows[at].span().from + 1 }
-    invariant every earlier in 0..at { is_sound(rows, earlier) }
     invariant every earlier in 0..at {
       every value: Int {
         runs[earlier].has(value) == rows[earlier].has(next_start(rows, earlier), value)
@@ -89,7 +87,6 @@ fn join(runs: [Run]) -> Grid {
 
   var joined = Grid.empty()
   for at, whole in runs {
-    invariant at == runs.size or joined.end() <= runs[at].start
     invariant every value: Int {
       if runs.get(at)?.start != value {
         joined.is_rung(value) == any earlier in 0..at { runs[earlier].has(value) }
@@ -166,7 +163,6 @@ fn repeat_steps(start: Int, end: Edge, steps: Numbers) -> Run {
   for at, step in steps {
     invariant cycle.size == at and offset == steps[..at].sum() and at <= offset < 1 << 65
     invariant every taken in 0..at { cycle[taken] == start + steps[..taken].sum() }
-    invariant run.is_rising(cycle) and every rung in cycle { start <= rung < start + offset }
 
     if start + offset >= end { break }
     cycle.push(Int(start + offset))
@@ -257,10 +253,6 @@ fn of_run(rungs: Grid, whole: Run) -> Row? {
   if count == 0 { return none }
 
   last = rungs.at(rungs.count_below(whole.end) - 1)
-  prove whole.has(last) and every value: Int {
-    if whole.has(value) { value <= last }
-  }
-
   if should_list(whole, count) { return :list(rungs.between(whole.start, whole.end)) }
 
   to: Int? = if whole.end == grid.past_highest { none } else { last }

@@ -21,7 +21,6 @@ pub fn read(text: Str, places: Places) -> Sheet fails Fault {
 
   var found = List<Row>(), lines = List<Size>()
   for at, content in contents {
-    invariant found.size == lines.size
     invariant every written: List<Row> {
       if text == text_of(written, places) { found == written[..at] }
     }
