@@ -33,6 +33,8 @@ demo/main.stet is a whole program to start from. Build it with `stet build demo/
 | `Ladder<D>.from_bands(bands)` | Evenly spaced bands, from low to high. Each includes both its ends, so `to` has to be on a step. The last needs no `to`. |
 | `Ladder<D>.from_list(values)` | Just those values, which may be in any order. |
 | `Ladder<D>.from_decades(pattern, from, to)` | A pattern such as `[1, 2, 5]` at each power of ten. `to` can be left out. |
+| `Ladder<D>.from_table(text)`, `to_table()` | A ladder from text, or as text. See Tables. |
+| `first_difference(other)` | The lowest value that's on just one of the two, or none if they have the same rungs, however they were built. |
 | `merge(other)` | The ladder with every rung of both. |
 | `intersect(other)` | The ladder of shared rungs, or none if there aren't any. |
 | `has(value)`, `rung(value)` | Whether a value is exactly on a rung, or that `Rung` if it is. |
@@ -55,8 +57,50 @@ A direction is `:floor` (at or below), `:ceiling` (at or above), `:nearest` (a t
 
 `times` and `snap_decimal` give the remainder as an `Exact`, which keeps every decimal place. You can print it, and it has `is_zero()`, `to<D>()` (none if that would round), `round<D>(rounding)`, `units()` and `places()`.
 
+## Tables
+```stet
+test "a table is read, written and compared" {
+  ticks = Ladder<Price>.from_table("""
+    # Options
+    from 0.01 by 0.01
+    from 3 by 0.05
+    """)
+  expect ticks.to_table() == "from 0.01 to 2.99 by 0.01\nfrom 3.00 by 0.05\n"
+
+  reissued = Ladder<Price>.from_table("from 0.01 by 0.01\nfrom 5 by 0.05")
+  expect ticks.first_difference(reissued) == 3.01
+}
+```
+
+| Row | Its rungs |
+|-|-|
+| `from 1 to 5 by 0.05` | A band. Several steps, as in `by 0.1 0.4`, are taken in turn, over and over. `to` has to be a rung. |
+| `from 1 to 1000 decades 1 2 5` | A pattern at each power of ten, as in `from_decades`. |
+| `at 470 100 510` | A list, which starts at its lowest value and ends at its highest. |
+
+- Rows go from low to high, one on each line. A row may start where the one before ends, or above that.
+- A `from` row with no `to` goes on to just short of the next row's start, which has to be above its own. As the last row, it has no end.
+- Words are in lower case, separated by spaces or tabs. Lines end in LF or CRLF. Blank lines are ignored, as is anything from `#` to the line's end.
+- A number is an optional minus, digits, and optionally a point and more digits. It's never rounded, though extra zeros are fine.
+
+A refusal is a `TableError`, which prints as a sentence. It has a `line`, counting every line from 1, and a `cause`:
+
+| What's at fault | `TableCause` |
+|-|-|
+| The table has no rows | `:no_rungs` |
+| A row | `:not_a_row`, or `:out_of_order` for the later of two |
+| A number | `:not_a_number`, `:too_many_places`, `:too_large` |
+| A band | `:step_not_positive`, `:end_not_a_rung` |
+| A pattern | `:start_not_positive`, `:pattern_not_positive`, `:pattern_needs_more_places`, `:pattern_has_no_rung` |
+
+`to_table` writes any ladder, with all of its type's places. Plain bands take at most a row each, and an endless one has no `to`. Lists and patterns are written with `at`, and a merge's cycles as bands with several steps. Ladders with the same rungs may be written differently, so compare them with `first_difference`.
+
 ## Cost
 A band takes the same memory however many rungs it has. A step or a snap is a few binary searches, and a snap onto ten bands takes 100 to 150 ns.
+
+Reading a table takes time and memory by the length of its text. Writing one takes time and text by the ladder's memory.
+
+`first_difference` stores nothing, and its time goes by the bands and steps that the ladders store, however many rungs those make. It compares 100,000 plain bands with a band of 100,000 steps in under a second, and two merges that each store 13 million rungs in 10 s. It's slowest where one table has a very long cycle, and the other repeats it in many rows that mix long cycles with short ones: a 2 MB table that was made for that took 21 s.
 
 `intersect` solves for where two bands meet, so it's quick whatever their steps. For ladders that came from merges, its time can grow with the product of the rungs that they store.
 
@@ -75,14 +119,19 @@ These hold for all values of the types with 0, 2, 4, 8 or 18 places. A factor, o
 - A snap succeeds just when there's a rung in that direction and nothing is too large for its type. Otherwise its error names the cause.
 - Snapping in one direction never reverses the order of two numbers of one type, two sums or differences, or two products whose factors have one type.
 - A merge has just the rungs that are on either ladder, and an intersection just those on both.
+- Any ladder's table is accepted when it's read back in the same type, and gives exactly the same rungs.
+- Once a table's text has been split into rows and numbers, the ladder has exactly the rungs that they describe. They're refused just when there are none or one breaks a rule, and the cause is a real fault. That splitting is proved only for rows that are spelled as `to_table` spells them.
+- `first_difference` gives none just when the rungs are the same, and otherwise the lowest value that's on just one ladder, whichever is compared with which.
 - An `Exact`'s `to` gives the equal value if the type has one, and otherwise none. `round` gives the one value that the rounding calls for, ties included, and none just when the type is too small for it. `is_zero` is true just for zero.
-- No call panics or runs forever. This leaves out printing, and running out of memory, as a merge with a very long cycle can. Your program can't use that proof to satisfy its own `must not panic`, though `must only panic explicitly` works.
+- No call panics or runs forever, whatever text `from_table` is given. This leaves out printing a rung, an `Exact` or an error, and running out of memory, as a merge with a very long cycle can. Your program can't use that proof to satisfy its own `must not panic`, though `must only panic explicitly` works.
 
 The proofs stop at those five types, which proofs/types.stet chooses. Types with other places run the same code, and tests compare their `times` and `snap_decimal` with a search of every rung.
 
 These are only tested:
 - Printing a rung, an `Exact` or an error.
 - That the merges which Cost calls small store little, and that intersecting bands is quick. Its times and megabytes were measured by hand.
-- That a new project can add the package and run the example above (test/readme.sh).
+- Reading other spellings, such as comments, tabs, CRLF and extra zeros, refusing what isn't a row or a number that the type holds, and counting lines.
+- Which rows `to_table` chooses, and that reading, writing and comparing are quick (test/large_tables.stet).
+- That a new project can add the package and run the examples above (test/readme.sh).
 
-Tests also compare stepping, ranges, snapping and combining with plain lists and sets. To check it all, run `stet prove --thorough` and `stet test --thorough --scripts`. The proofs take three to six minutes on four cores the first time.
+Tests also compare stepping, ranges, snapping, combining and tables with plain lists and sets. To check it all, run `stet prove --thorough` and `stet test --thorough --scripts`. The proofs take three to six minutes on four cores the first time.
