@@ -1,7 +1,7 @@
 # Notes
 
 ## Open questions
-None.
+- **What if the chosen places are too few for one of a table's numbers,** as 1 is for 0.05? The ticket only refuses counts outside 0 to 18, but rounding would break rule 8. So that's refused too, and the error gives the fewest places that would do. It could instead write just those numbers with more places, but then the count wouldn't apply to all alike.
 
 ## Rules that always hold
 1. A ladder has exactly the rungs that I described, and every value sits exactly on one of them.
@@ -11,10 +11,12 @@ None.
 5. Snapping never reverses the order of two inputs.
 6. Nothing is lost by a snap: the rung and the remainder add up to exactly my number, sum or product.
 7. A merged ladder has every rung of both and no others, and a ladder of shared rungs has just those on both.
-8. Writing any ladder and reading it back, in the same type, gives exactly the same rungs.
+8. Writing any ladder and reading it back, in the same type, gives exactly the same rungs, whatever places it was written with.
 9. A ladder that's read has exactly the rungs that its table describes.
 10. No text crashes the reader, and its cost goes by the text's length, never by the number of rungs.
 11. Comparing finds no difference just when the rungs are the same, and otherwise finds the lowest.
+12. Choosing a table's places changes only how its numbers are written: it has the same rows, with the same words, in the same order.
+13. Asking for the type's own number of places gives just the same text as not asking.
 
 ## Other rules
 - Bands may leave gaps, and may be negative. Bands that overlap by more than a shared end, or are out of order, are refused.
@@ -32,3 +34,4 @@ None.
 - A table with no rows is refused at line 1.
 - A byte order mark at the start of a table is ignored. A CR with no LF after it doesn't end a line or separate words.
 - A band that starts on the last rung of the one before may be written from its second rung, or that one to its last but one. A band that adds no rung may get no row, and one with a single rung may be written with `at`.
+- The places that a table needs go by all the numbers in its rows. That includes the step of an endless band whose second rung is too large for the type.
