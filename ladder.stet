@@ -16,7 +16,7 @@ import ./core/grid { Grid }
 import ./core/rows
 import ./core/run { Edge }
 import ./core/snapping { Target }
-import ./core/spelling
+import ./core/spelling { Format }
 
 // A ladder never changes, and its copies share their memory.
 pub type Ladder<D: Decimal> { grid: Frozen<Grid> } where grid.size() > 0
@@ -62,6 +62,10 @@ pub data TableError { line: Int, cause: TableCause }
 
 // README.md lists the cases.
 pub type TableCause = rows.Cause
+
+// Why a table couldn't be written with some number of places. :too_few has the fewest that would
+// do.
+pub type PlacesError = out_of_range | too_few(Int)
 
 // Why a number couldn't be snapped. :overflow means that it, or its remainder, is out of D's range.
 pub type SnapError = no_rung_below | no_rung_above | overflow
@@ -384,7 +388,20 @@ pub fn Ladder.from_table(text: Str) -> Ladder<D> fails TableError {
 }
 
 // Writes text from which from_table gets the same rungs, in proportion to the ladder's memory.
-pub fn Ladder.to_table(self) -> Text { spelling.write(rows.of_grid(@grid.value), D.places) }
+pub fn Ladder.to_table(self) -> Text {
+  spelling.write(rows.of_grid(@grid.value), Format { places: D.places, shown: D.places })
+}
+
+// Writes the same rows as to_table, with 0 to 18 decimal places in each number. Nothing is rounded.
+pub fn Ladder.to_table_with_places(self, places: Int) -> Text fails PlacesError {
+  shown = decimal.Places.of(places) else fail :out_of_range
+  written = rows.of_grid(@grid.value)
+
+  // A table whose numbers were rounded would describe other rungs, without saying so.
+  needed = spelling.places_needed(written, D.places)
+  if shown < needed { fail :too_few(needed) }
+  spelling.write(written, Format { places: D.places, shown })
+}
 
 // Comparing two ladders
 
@@ -435,6 +452,15 @@ pub TableError is Shown {
       :pattern_needs_more_places =>
         "a rung of the pattern on line {@line} has too many decimal places"
       :pattern_has_no_rung => "the pattern on line {@line} has no rung in its range"
+    }
+  }
+}
+
+pub PlacesError is Shown {
+  fn text(self) -> LogLine {
+    match self {
+      :out_of_range => "a table can only be written with 0 to 18 decimal places"
+      :too_few(needed) => "the table's numbers need {needed} or more decimal places"
     }
   }
 }

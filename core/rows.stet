@@ -45,6 +45,18 @@ pub fn Row.span(self) -> Span {
   }
 }
 
+// Each number that's written in the row.
+pub fn Row.numbers(self) -> List<Int> {
+  match self {
+    :band(span, numbers) | :pattern(span, numbers) => if span.to is some(to) {
+      [span.from, to] + numbers
+    } else {
+      [span.from] + numbers
+    }
+    :list(values) => values
+  }
+}
+
 fn Span.can_follow(self, previous: Span) -> Bool {
   if previous.to is some(to) { to <= @from } else { previous.from < @from }
 }

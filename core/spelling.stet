@@ -6,23 +6,30 @@ import ./rows { Cause, Fault, Numbers, Row, Span }
 // `lines` has the index of each row's line.
 pub data Sheet { rows: List<Row>, lines: List<Size> } where rows.size == lines.size
 
+// Numbers count in units of 10^-places, and are written with `shown` places.
+pub data Format { places: Places, shown: Places }
+
 // A fault's position is the index of its line.
 pub fn read(text: Str, places: Places) -> Sheet fails Fault {
   claim every written: List<Row> {
-    if text == text_of(written, places) { succeeds and result.rows == written }
+    if text == text_of(written, Format { places, shown: places }) {
+      succeeds and result.rows == written
+    }
   }
 
   contents = text.lines()
   prove every written: List<Row> {
-    if text == text_of(written, places) { contents == written.map(row => line_of(row, places)) }
+    if text == text_of(written, Format { places, shown: places }) {
+      contents == written.map(row => line_of(row, Format { places, shown: places }))
+    }
   } by {
-    lines_come_apart(written, places)
+    lines_come_apart(written, Format { places, shown: places })
   }
 
   var found = List<Row>(), lines = List<Size>()
   for at, content in contents {
     invariant every written: List<Row> {
-      if text == text_of(written, places) { found == written[..at] }
+      if text == text_of(written, Format { places, shown: places }) { found == written[..at] }
     }
 
     row = read_row(content, places) catch cause { fail Fault { at, cause } }
@@ -36,16 +43,18 @@ pub fn read(text: Str, places: Places) -> Sheet fails Fault {
 // Returns none for a line that's blank, or has only a comment.
 fn read_row(line: Str, places: Places) -> Row? fails Cause {
   claim every row: Row {
-    if line == line_of(row, places) { succeeds and result == row }
+    if line == line_of(row, Format { places, shown: places }) { succeeds and result == row }
   }
 
   spaced = line.cut('#').0.replace("\t", " ")
   words = spaced.split(' ').filter(word => not word.is_empty())
   prove every row: Row {
-    if line == line_of(row, places) { words == words_of(row, places) }
+    if line == line_of(row, Format { places, shown: places }) {
+      words == words_of(row, Format { places, shown: places })
+    }
   } by {
-    words_are_plain(row, places)
-    words_come_apart(words_of(row, places))
+    words_are_plain(row, Format { places, shown: places })
+    words_come_apart(words_of(row, Format { places, shown: places }))
   }
 
   if words.is_empty() { none } else { read_words(words, places) }
@@ -53,7 +62,7 @@ fn read_row(line: Str, places: Places) -> Row? fails Cause {
 
 fn read_words(words: [Str], places: Places) -> Row fails Cause {
   claim every row: Row {
-    if words == words_of(row, places) { succeeds and result == row }
+    if words == words_of(row, Format { places, shown: places }) { succeeds and result == row }
   }
 
   match words {
@@ -71,11 +80,13 @@ fn read_words(words: [Str], places: Places) -> Row fails Cause {
 // Reads what comes after a row's span.
 fn read_repeating(span: Span, words: [Str], places: Places) -> Row fails Cause {
   claim every numbers: Numbers {
-    if words == labeled("by", numbers, places) { succeeds and result == :band(span, numbers) }
+    if words == labeled("by", numbers, Format { places, shown: places }) {
+      succeeds and result == :band(span, numbers)
+    }
   }
 
   claim every numbers: Numbers {
-    if words == labeled("decades", numbers, places) {
+    if words == labeled("decades", numbers, Format { places, shown: places }) {
       succeeds and result == :pattern(span, numbers)
     }
   }
@@ -89,7 +100,9 @@ fn read_repeating(span: Span, words: [Str], places: Places) -> Row fails Cause {
 
 fn read_numbers(words: [Str], places: Places) -> Numbers fails Cause {
   claim every numbers: Numbers {
-    if words == numerals(numbers, places) { succeeds and result == numbers }
+    if words == numerals(numbers, Format { places, shown: places }) {
+      succeeds and result == numbers
+    }
   }
 
   if words.is_empty() { fail :not_a_row }
@@ -115,77 +128,104 @@ fn is_digits(text: Str) -> Bool {
   not text.is_empty() and text.bytes.all(byte => byte.is_digit())
 }
 
-pub fn write(written: [Row], places: Places) -> Text {
-  claim result == text_of(written, places)
+// The fewest places that show each of the rows' numbers exactly.
+pub fn places_needed(written: [Row], places: Places) -> Places {
+  var needed: Places = 0
+  for row in written {
+    for number in row.numbers() {
+      while needed < places and number % Int(10).pow(places - needed) != 0 { needed += 1 }
+    }
+  }
+
+  needed
+}
+
+// The format has to show at least the places that are needed.
+pub fn write(written: [Row], format: Format) -> Text {
+  claim result == text_of(written, format)
 
   var text = ""
-  for row in written { write_row(edit text, row, places) }
+  for row in written { write_row(edit text, row, format) }
   text
 }
 
-fn write_row(edit text: Text, row: Row, places: Places) {
-  claim text == old text + line_of(row, places) + "\n"
+fn write_row(edit text: Text, row: Row, format: Format) {
+  claim text == old text + line_of(row, format) + "\n"
 
   match row {
     :band(span, steps) => {
-      write_span(edit text, span, places)
-      write_numbers(edit text, " by", steps, places)
+      write_span(edit text, span, format)
+      write_numbers(edit text, " by", steps, format)
     }
     :pattern(span, pattern) => {
-      write_span(edit text, span, places)
-      write_numbers(edit text, " decades", pattern, places)
+      write_span(edit text, span, format)
+      write_numbers(edit text, " decades", pattern, format)
     }
-    :list(values) => write_numbers(edit text, "at", values, places)
+    :list(values) => write_numbers(edit text, "at", values, format)
   }
 
   text.push('\n')
 }
 
-fn write_span(edit text: Text, span: Span, places: Places) {
-  claim text == old text + span_words(span, places).join(" ")
+fn write_span(edit text: Text, span: Span, format: Format) {
+  claim text == old text + span_words(span, format).join(" ")
 
-  write_numbers(edit text, "from", [span.from], places)
-  if span.to is some(to) { write_numbers(edit text, " to", [to], places) }
+  write_numbers(edit text, "from", [span.from], format)
+  if span.to is some(to) { write_numbers(edit text, " to", [to], format) }
 }
 
-fn write_numbers(edit text: Text, label: Str, numbers: [Int], places: Places) {
-  claim text == old text + labeled(label, numbers, places).join(" ")
+fn write_numbers(edit text: Text, label: Str, numbers: [Int], format: Format) {
+  claim text == old text + labeled(label, numbers, format).join(" ")
 
   text.add(label)
   for at, number in numbers {
-    invariant text == old text + labeled(label, numbers[..at], places).join(" ")
+    invariant text == old text + labeled(label, numbers[..at], format).join(" ")
 
-    text.add(" {decimal.text(number, places)}")
+    text.add(" {decimal.text(format.rescale(number), format.shown)}")
+  }
+}
+
+// Counts a number in units of the last place that's shown, which may be too many for an Int.
+fn Format.rescale(self, units: Int) -> i128 {
+  if @shown >= @places {
+    i128(units) * Int(10).pow(@shown - @places)
+  } else {
+    units / Int(10).pow(@places - @shown)
   }
 }
 
 // Terms for the claims
 
-pub spec fn text_of(written: [Row], places: Int) -> [u8] {
-  written.flat_map(row => line_of(row, places) + "\n")
+pub spec fn text_of(written: [Row], format: Format) -> [u8] {
+  written.flat_map(row => line_of(row, format) + "\n")
 }
 
-pub spec fn line_of(row: Row, places: Int) -> [u8] { words_of(row, places).join(" ") }
+pub spec fn line_of(row: Row, format: Format) -> [u8] { words_of(row, format).join(" ") }
 
-pub spec fn words_of(row: Row, places: Int) -> [[u8]] {
+pub spec fn words_of(row: Row, format: Format) -> [[u8]] {
   match row {
-    :band(span, steps) => span_words(span, places) + labeled("by", steps, places)
-    :pattern(span, pattern) => span_words(span, places) + labeled("decades", pattern, places)
-    :list(values) => labeled("at", values, places)
+    :band(span, steps) => span_words(span, format) + labeled("by", steps, format)
+    :pattern(span, pattern) => span_words(span, format) + labeled("decades", pattern, format)
+    :list(values) => labeled("at", values, format)
   }
 }
 
-pub spec fn span_words(span: Span, places: Int) -> [[u8]] {
-  labeled("from", [span.from], places)
-    + if span.to is some(to) { labeled("to", [to], places) } else { [] }
+pub spec fn span_words(span: Span, format: Format) -> [[u8]] {
+  labeled("from", [span.from], format)
+    + if span.to is some(to) { labeled("to", [to], format) } else { [] }
 }
 
-pub spec fn labeled(label: [u8], numbers: [Int], places: Int) -> [[u8]] {
-  [label] + numerals(numbers, places)
+pub spec fn labeled(label: [u8], numbers: [Int], format: Format) -> [[u8]] {
+  [label] + numerals(numbers, format)
 }
 
-pub spec fn numerals(numbers: [Int], places: Int) -> [[u8]] {
-  numbers.map(number => fixed_point_text(number, places))
+pub spec fn numerals(numbers: [Int], format: Format) -> [[u8]] {
+  numbers.map(number => numeral(number, format))
+}
+
+pub spec fn numeral(units: Int, format: Format) -> [u8] {
+  added = format.shown - format.places
+  fixed_point_text(units * pow10(added) / pow10(-added), format.shown)
 }
 
 // Whether a word has nothing that would end it, or its line. All of those come before $ in ASCII.
@@ -193,9 +233,9 @@ spec fn is_plain(word: [u8]) -> Bool {
   word.size > 0 and every byte in word { '$' <= byte <= 'z' }
 }
 
-proof fn words_are_plain(row: Row, places: Places) {
-  claim words_of(row, places).size > 0 and every word in words_of(row, places) { is_plain(word) }
-  claim every byte in line_of(row, places) { byte == ' ' or '$' <= byte <= 'z' }
+proof fn words_are_plain(row: Row, format: Format) {
+  claim words_of(row, format).size > 0 and every word in words_of(row, format) { is_plain(word) }
+  claim every byte in line_of(row, format) { byte == ' ' or '$' <= byte <= 'z' }
 }
 
 proof fn words_come_apart(words: [[u8]]) {
@@ -209,13 +249,13 @@ proof fn words_come_apart(words: [[u8]]) {
   }
 }
 
-proof fn lines_come_apart(written: [Row], places: Places) {
+proof fn lines_come_apart(written: [Row], format: Format) {
   decreases written.size
-  claim text_of(written, places).line_list() == written.map(row => line_of(row, places))
-  claim every byte in text_of(written, places) { byte <= 'z' }
+  claim text_of(written, format).line_list() == written.map(row => line_of(row, format))
+  claim every byte in text_of(written, format) { byte <= 'z' }
 
   if written.size > 0 {
-    words_are_plain(written[0], places)
-    lines_come_apart(written[1..], places)
+    words_are_plain(written[0], format)
+    lines_come_apart(written[1..], format)
   }
 }

@@ -1,6 +1,6 @@
 test "any row reads back as it was written, with any places" (row: Row, places: Places) {
   var text = ""
-  write_row(edit text, row, places)
+  write_row(edit text, row, Format { places, shown: places })
   expect read_row(try text.strip_suffix("\n"), places) == row
 }
 
@@ -44,7 +44,8 @@ test "blanks, comments and line ends change no row, and every line counts" (
     padding = if layout.is_padded { layout.blank.spelled } else { "" }
     text.add(padding)
     if row is some(present) {
-      text.add(write([present], 2).trim().replace(" ", layout.blank.spelled) + padding)
+      line = write([present], Format { places: 2, shown: 2 })
+      text.add(line.trim().replace(" ", layout.blank.spelled) + padding)
       expected.push(present)
       indexes.push(index)
     }

@@ -1,4 +1,4 @@
-import ladder { BuildError, NotOnLadder, SnapError, TableCause, TableError }
+import ladder { BuildError, NotOnLadder, PlacesError, SnapError, TableCause, TableError }
 
 fn build_message(error: BuildError) -> Text { "{error}" }
 
@@ -38,4 +38,11 @@ test table_message {
   :pattern_not_positive      => "each number of the pattern on line 7 has to be more than 0"
   :pattern_needs_more_places => "a rung of the pattern on line 7 has too many decimal places"
   :pattern_has_no_rung       => "the pattern on line 7 has no rung in its range"
+}
+
+fn places_message(error: PlacesError) -> Text { "{error}" }
+
+test places_message {
+  :out_of_range => "a table can only be written with 0 to 18 decimal places"
+  :too_few(2)   => "the table's numbers need 2 or more decimal places"
 }

@@ -1,0 +1,69 @@
+import ladder { Ladder }
+import ./helpers { Coin, Price, Whole, endless, prices }
+
+fn ticks() -> Ladder<Coin> { Ladder<Coin>.from_table("from 0.01 by 0.01\nfrom 3 by 0.05") }
+
+test "a table can have fewer places than its type" {
+  expect ticks().to_table_with_places(2) == "from 0.01 to 2.99 by 0.01\nfrom 3.00 by 0.05\n"
+  expect ticks().to_table_with_places(4)
+    == "from 0.0100 to 2.9900 by 0.0100\nfrom 3.0000 by 0.0500\n"
+}
+
+test "the type's own places give the same text as not asking" {
+  expected = "from 0.01000000 to 2.99000000 by 0.01000000\nfrom 3.00000000 by 0.05000000\n"
+  expect ticks().to_table_with_places(8) == expected and ticks().to_table() == expected
+}
+
+test "with no places there's no point, and the zeros before it stay" {
+  listed = Ladder<Price>.from_list([470, 0, 100, -20, 1000])
+  expect listed.to_table_with_places(0) == "at -20 0 100 470 1000\n"
+}
+
+test "a number keeps its minus and its leading 0" {
+  band = prices("from -0.5 to 1.1 by 0.1 0.4")
+  expect band.to_table_with_places(1) == "from -0.5 to 1.1 by 0.1 0.4\n"
+  expect band.to_table_with_places(3) == "from -0.500 to 1.100 by 0.100 0.400\n"
+}
+
+test "whole numbers can be given places" {
+  band = Ladder<Whole>.from_table("from 5 to 50 by 5")
+  expect band.to_table_with_places(2) == "from 5.00 to 50.00 by 5.00\n"
+}
+
+test "numbers are filled out with zeros, however large they are" {
+  ends = Ladder<Price>.from_list([Price.units(Int.min_value()), Price.units(Int.max_value())])
+  expect ends.to_table_with_places(18)
+    == "at -92233720368547758.080000000000000000 92233720368547758.070000000000000000\n"
+}
+
+test "each step of a merge's cycle has the chosen places" {
+  merged = endless<Coin>(0, 0.02).merge(endless<Coin>(0, 0.05))
+  expect merged.to_table_with_places(2) == "from 0.00 by 0.02 0.02 0.01 0.01 0.02 0.02\n"
+}
+
+test "a count that isn't from 0 to 18 is refused" {
+  places = each(Int.min_value(), -1, 19, Int.max_value())
+  expect ticks().to_table_with_places(places) fails :out_of_range
+}
+
+test "no start, end, step or value is ever rounded" {
+  text = each(
+    "from 0.05 by 1",
+    "from 0 to 0.25 by 0.25",
+    "from 0 to 1 by 0.25",
+    "from 0 by 1 0.25",
+    "at -0.01",
+    "from 0 to 5 by 1\nat 6 7.25 8",
+  )
+
+  expect prices(text).to_table_with_places(each(0, 1)) fails :too_few(2)
+}
+
+test "a step isn't rounded even if the type has no room to take it" {
+  expect prices("from 92233720368547758 by 0.25").to_table_with_places(0) fails :too_few(2)
+}
+
+test "only the numbers that are written have to fit" {
+  common = try endless<Price>(0.25, 0.25).intersect(endless<Price>(0.04, 0.04))
+  expect common.to_table_with_places(0) == "from 1 by 1\n"
+}
