@@ -15,7 +15,9 @@ fn check(title: Str, first: Str, second: Str, expected: Int?) {
   (left, right) = (read(first), read(second))
   for (one, other) in [(left, right), (right, left)] {
     if one.first_difference(other)?.units != expected { panic("the difference is wrong") }
-    if read(one.to_table()).first_difference(one) is not none { panic("it didn't read back") }
+    for text in [one.to_table(), one.to_table_with_places(18)] {
+      if read(text).first_difference(one) is not none { panic("it didn't read back") }
+    }
   }
 
   taken = Clock.monotonic() - began

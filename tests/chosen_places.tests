@@ -1,5 +1,9 @@
 import ladder { Ladder }
-import ./helpers { Coin, Price, Whole, endless, prices }
+import ./helpers { Coin, Price, Whole, difference, endless, prices }
+import ./model { Sketch }
+
+type Tenths = Decimal(1)
+type Ether = Decimal(18)
 
 fn ticks() -> Ladder<Coin> { Ladder<Coin>.from_table("from 0.01 by 0.01\nfrom 3 by 0.05") }
 
@@ -66,4 +70,50 @@ test "a step isn't rounded even if the type has no room to take it" {
 test "only the numbers that are written have to fit" {
   common = try endless<Price>(0.25, 0.25).intersect(endless<Price>(0.04, 0.04))
   expect common.to_table_with_places(0) == "from 1 by 1\n"
+}
+
+fn check_every_count<D: Decimal>(steps: Ladder<D>) {
+  text = steps.to_table()
+  var needed = 0
+  while model.with_places(text, needed) is none { needed += 1 }
+
+  for places in 0..needed {
+    expect steps.to_table_with_places(places) fails :too_few(needed)
+  }
+
+  for places in needed..=18 {
+    chosen = steps.to_table_with_places(places)
+    expect chosen == model.with_places(text, places)
+    expect difference(Ladder<D>.from_table(chosen), steps) is none
+  }
+}
+
+test "any count only adds or trims zeros, or else is refused" (first: Sketch, second: Sketch) {
+  check_every_count(first.ladder())
+  check_every_count(first.ladder().merge(second.ladder()))
+  if first.ladder().intersect(second.ladder()) is some(common) { check_every_count(common) }
+}
+
+type Zeros = Int where 0 <= it <= 18
+
+// A number whose last few digits are zeros, so that it may need any count of places.
+data Rounded { units: Int, zeros: Zeros }
+
+fn Rounded.value<D: Decimal>(self) -> D { D.units(@units - @units % Int(10).pow(@zeros)) }
+
+fn check_list_and_band<D: Decimal>(from: Rounded, step: Rounded, others: [Rounded]) {
+  check_every_count(Ladder<D>.from_list(([from] + others).map(number => number.value<D>())))
+  if step.value<D>().units > 0 { check_every_count(endless(from.value<D>(), step.value<D>())) }
+}
+
+test "so it is for numbers of any size, in other types" (
+  from: Rounded,
+  step: Rounded,
+  others: List<Rounded>,
+) {
+  check_list_and_band<Whole>(from, step, others)
+  check_list_and_band<Tenths>(from, step, others)
+  check_list_and_band<Price>(from, step, others)
+  check_list_and_band<Coin>(from, step, others)
+  check_list_and_band<Ether>(from, step, others)
 }

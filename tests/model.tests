@@ -51,3 +51,25 @@ pub fn snap(rungs: [i128], number: i128, direction: Direction) -> i128? {
 pub fn first_difference(left: [Int], right: [Int]) -> Int? {
   (left + right).filter(rung => left.has(rung) != right.has(rung)).min()
 }
+
+// Adds or trims the zeros in a table's text, as a user would by hand. Returns none if that would
+// drop some other digit.
+pub fn with_places(text: Str, places: Int) -> Text? {
+  var lines = List<Text>()
+  for line in text.split('\n') {
+    var words = List<Text>()
+    for word in line.split(' ') { words.push(try word_with_places(word, places)) }
+    lines.push(words.join(" "))
+  }
+
+  lines.join("\n")
+}
+
+fn word_with_places(word: Str, places: Int) -> Text? {
+  if not word.bytes.any(byte => byte.is_digit()) { return word }
+
+  (whole, fraction) = word.cut('.')
+  digits = (fraction else "").pad_end(places, '0')
+  if digits.bytes[places..].any(digit => digit != '0') { return none }
+  if places == 0 { whole } else { "{whole}.{digits.first_bytes(places)}" }
+}
