@@ -394,6 +394,13 @@ pub fn Ladder.to_table(self) -> Text {
 
 // Writes the same rows as to_table, with 0 to 18 decimal places in each number. Nothing is rounded.
 pub fn Ladder.to_table_with_places(self, places: Int) -> Text fails PlacesError {
+  claim (fails :out_of_range) == not 0 <= places <= 18
+  claim if 0 <= places <= 18 {
+    format = Format { places: D.places, shown: places }
+    succeeds == format.suits_all(rows.of_grid(@grid.value))
+      and (fails or result == spelling.text_of(rows.of_grid(@grid.value), format))
+  }
+
   shown = decimal.Places.of(places) else fail :out_of_range
   written = rows.of_grid(@grid.value)
 

@@ -212,6 +212,21 @@ pub proof fn a_table_reads_back<D: Decimal>(steps: Ladder<D>, value: D) {
   claim Ladder<D>.from_table(steps.to_table()).has(value) == steps.has(value)
 }
 
+pub proof fn its_own_places_change_nothing<D: Decimal>(steps: Ladder<D>) {
+  claim steps.to_table_with_places(D.places) == steps.to_table()
+}
+
+pub proof fn a_refusal_names_the_fewest_places<D: Decimal>(
+  steps: Ladder<D>,
+  asked: Int,
+  other: Int,
+) {
+  require 0 <= asked <= 18, 0 <= other <= 18
+  claim if steps.to_table_with_places(asked) fails :too_few(needed) {
+    needed <= D.places and (steps.to_table_with_places(other) succeeds) == (other >= needed)
+  }
+}
+
 // Someone who's told that a new table changes nothing, or nothing below some value, is never left
 // with a value there that only one of the tables allows.
 pub proof fn no_change_goes_unseen<D: Decimal>(before: Ladder<D>, after: Ladder<D>, value: D) {
@@ -351,12 +366,13 @@ pub fn building_always_ends<D: Decimal>(bands: [Band<D>], values: [D], from: D, 
   _ = Ladder<D>.from_decades(values, from, to) catch _ {}
 }
 
-pub fn table_calls_always_end<D: Decimal>(text: Str, steps: Ladder<D>) {
+pub fn table_calls_always_end<D: Decimal>(text: Str, steps: Ladder<D>, places: Int) {
   claim never panics
   claim terminates
 
   _ = Ladder<D>.from_table(text) catch _ {}
   _ = steps.to_table()
+  _ = steps.to_table_with_places(places) catch _ {}
 }
 
 pub fn ladder_calls_always_end<D: Decimal>(

@@ -130,11 +130,56 @@ fn is_digits(text: Str) -> Bool {
 
 // The fewest places that show each of the rows' numbers exactly.
 pub fn places_needed(written: [Row], places: Places) -> Places {
+  claim result <= places
+  claim every shown: Places {
+    (shown >= result) == Format { places, shown }.suits_all(written)
+  }
+
   var needed: Places = 0
-  for row in written {
-    for number in row.numbers() {
-      while needed < places and number % Int(10).pow(places - needed) != 0 { needed += 1 }
+  for at, row in written {
+    invariant needed <= places
+    invariant every shown: Places {
+      (shown >= needed) == Format { places, shown }.suits_all(written[..at])
     }
+
+    needed = max(needed, places_for_row(row, places))
+  }
+
+  needed
+}
+
+fn places_for_row(row: Row, places: Places) -> Places {
+  claim result <= places
+  claim every shown: Places { (shown >= result) == Format { places, shown }.suits(row) }
+
+  numbers = row.numbers()
+  var needed: Places = 0
+  for at, number in numbers {
+    invariant needed <= places
+    invariant every shown: Places {
+      (shown >= needed) == Format { places, shown }.keeps_all(numbers[..at])
+    }
+
+    needed = max(needed, places_for(number, places))
+  }
+
+  needed
+}
+
+fn places_for(units: Int, places: Places) -> Places {
+  claim result <= places
+  claim every shown: Places { (shown >= result) == Format { places, shown }.keeps(units) }
+
+  var needed = places, rest = units
+  while needed > 0 and rest % 10 == 0 {
+    invariant needed <= places and units == rest * pow10(places - needed)
+
+    needed -= 1
+    rest /= 10
+  }
+
+  prove every shown: Places { (shown >= needed) == Format { places, shown }.keeps(units) } by {
+    zeros_are_counted(rest, places - needed, places - shown)
   }
 
   needed
@@ -181,17 +226,26 @@ fn write_numbers(edit text: Text, label: Str, numbers: [Int], format: Format) {
   for at, number in numbers {
     invariant text == old text + labeled(label, numbers[..at], format).join(" ")
 
-    text.add(" {decimal.text(format.rescale(number), format.shown)}")
+    prove labeled(label, numbers[..at + 1], format)
+      == labeled(label, numbers[..at], format) + [numeral(number, format)]
+    text.add(" {format.text(number)}")
   }
 }
 
-// Counts a number in units of the last place that's shown, which may be too many for an Int.
-fn Format.rescale(self, units: Int) -> i128 {
-  if @shown >= @places {
-    i128(units) * Int(10).pow(@shown - @places)
-  } else {
-    units / Int(10).pow(@places - @shown)
+fn Format.text(self, units: Int) -> Text {
+  claim result == numeral(units, self)
+
+  if @shown <= @places {
+    count = units / Int(10).pow(@places - @shown)
+    prove count == units * pow10(@shown - @places) / pow10(@places - @shown)
+    prove numeral(units, self) == fixed_point_text(count, @shown)
+    return decimal.text(count, @shown)
   }
+
+  proof zeros_fill_out(units, @places, @shown - @places)
+  var text = decimal.text(units, @places)
+  if @places == 0 { text.push('.') }
+  text + "0".repeat(@shown - @places)
 }
 
 // Terms for the claims
@@ -224,8 +278,60 @@ pub spec fn numerals(numbers: [Int], format: Format) -> [[u8]] {
 }
 
 pub spec fn numeral(units: Int, format: Format) -> [u8] {
-  added = format.shown - format.places
-  fixed_point_text(units * pow10(added) / pow10(-added), format.shown)
+  count = units * pow10(format.shown - format.places) / pow10(format.places - format.shown)
+  fixed_point_text(count, format.shown)
+}
+
+// Whether any digits that aren't shown are zeros.
+pub spec fn Format.keeps(self, units: Int) -> Bool { units % pow10(@places - @shown) == 0 }
+
+pub spec fn Format.keeps_all(self, numbers: [Int]) -> Bool {
+  every number in numbers { @keeps(number) }
+}
+
+pub spec fn Format.suits(self, row: Row) -> Bool {
+  match row {
+    :band(span, numbers) | :pattern(span, numbers) =>
+      @keeps(span.from) and @keeps(span.to else span.from) and @keeps_all(numbers)
+    :list(values) => @keeps_all(values)
+  }
+}
+
+pub spec fn Format.suits_all(self, written: [Row]) -> Bool {
+  every row in written { @suits(row) }
+}
+
+proof fn zeros_are_counted(rest: Int, zeros: Int, cut: Int) {
+  require zeros >= 0, cut <= zeros or rest % 10 != 0
+  claim (rest * pow10(zeros) % pow10(cut) == 0) == (cut <= zeros)
+
+  if 0 <= cut <= zeros { pow10_of_sum(zeros - cut, cut) }
+  if cut > zeros { pow10_of_sum(cut - zeros, zeros) }
+}
+
+proof fn zeros_fill_out(units: Int, places: Int, zeros: Int) {
+  require places >= 0, zeros > 0
+  decreases zeros
+  claim fixed_point_text(units * pow10(zeros), places + zeros)
+    == fixed_point_text(units, places)
+      + (if places == 0 { ['.'] } else { [] })
+      + repeated_byte('0', zeros)
+
+  if zeros > 1 { zeros_fill_out(units, places, zeros - 1) }
+  a_zero_fills_out(units * pow10(zeros - 1), places + zeros - 1)
+}
+
+proof fn a_zero_fills_out(units: Int, places: Int) {
+  require places >= 0
+  claim fixed_point_text(units * 10, places + 1)
+    == fixed_point_text(units, places) + if places == 0 { ".0" } else { "0" }
+
+  spec magnitude = max(units, -units)
+  spec fraction = magnitude % pow10(places)
+  division_is_unique(magnitude * 10, pow10(places + 1), magnitude / pow10(places), fraction * 10)
+  prove if places > 0 {
+    zero_padded(fraction * 10, places + 1) == zero_padded(fraction, places) + "0"
+  }
 }
 
 // Whether a word has nothing that would end it, or its line. All of those come before $ in ASCII.

@@ -22,7 +22,7 @@ fn use_ladder<D: Decimal>(value: D) {
   steps = Ladder<D>.from_list([value])
   rung = steps.bottom()
   building_always_ends<D>([], [], value, none)
-  table_calls_always_end("", steps)
+  table_calls_always_end("", steps, 0)
   ladder_calls_always_end(steps, steps, steps.rungs(), value, none, none, 0)
   rung_calls_always_end(rung, rung, value, 0, :nearest)
 
@@ -43,6 +43,8 @@ fn use_ladder<D: Decimal>(value: D) {
     a_sum_ends_as_a_snap_does(rung, value, value, :nearest, :overflow)
     a_limit_is_never_crossed(rung, value)
     a_table_reads_back(steps, value)
+    its_own_places_change_nothing(steps)
+    a_refusal_names_the_fewest_places(steps, 0, 0)
     no_change_goes_unseen(steps, steps, value)
   }
 
