@@ -212,6 +212,14 @@ pub proof fn a_table_reads_back<D: Decimal>(steps: Ladder<D>, value: D) {
   claim Ladder<D>.from_table(steps.to_table()).has(value) == steps.has(value)
 }
 
+// Someone who's handed a table with fewer places never gets other rungs from it.
+pub proof fn a_shorter_table_reads_back<D: Decimal>(steps: Ladder<D>, places: Int, value: D) {
+  require places <= D.places
+  claim if steps.to_table_with_places(places) returns text {
+    Ladder<D>.from_table(text).has(value) == steps.has(value)
+  }
+}
+
 pub proof fn its_own_places_change_nothing<D: Decimal>(steps: Ladder<D>) {
   claim steps.to_table_with_places(D.places) == steps.to_table()
 }

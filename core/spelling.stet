@@ -11,25 +11,27 @@ pub data Format { places: Places, shown: Places }
 
 // A fault's position is the index of its line.
 pub fn read(text: Str, places: Places) -> Sheet fails Fault {
-  claim every written: List<Row> {
-    if text == text_of(written, Format { places, shown: places }) {
+  claim every written: List<Row>, format: Format {
+    if format.is_within(places) and format.suits_all(written) and text == text_of(written, format) {
       succeeds and result.rows == written
     }
   }
 
   contents = text.lines()
-  prove every written: List<Row> {
-    if text == text_of(written, Format { places, shown: places }) {
-      contents == written.map(row => line_of(row, Format { places, shown: places }))
-    }
+  prove every written: List<Row>, format: Format {
+    if text == text_of(written, format) { contents == written.map(row => line_of(row, format)) }
   } by {
-    lines_come_apart(written, Format { places, shown: places })
+    lines_come_apart(written, format)
   }
 
   var found = List<Row>(), lines = List<Size>()
   for at, content in contents {
-    invariant every written: List<Row> {
-      if text == text_of(written, Format { places, shown: places }) { found == written[..at] }
+    invariant every written: List<Row>, format: Format {
+      if format.is_within(places)
+          and format.suits_all(written)
+          and text == text_of(written, format) {
+        found == written[..at]
+      }
     }
 
     row = read_row(content, places) catch cause { fail Fault { at, cause } }
@@ -42,27 +44,29 @@ pub fn read(text: Str, places: Places) -> Sheet fails Fault {
 
 // Returns none for a line that's blank, or has only a comment.
 fn read_row(line: Str, places: Places) -> Row? fails Cause {
-  claim every row: Row {
-    if line == line_of(row, Format { places, shown: places }) { succeeds and result == row }
+  claim every row: Row, format: Format {
+    if format.is_within(places) and format.suits(row) and line == line_of(row, format) {
+      succeeds and result == row
+    }
   }
 
   spaced = line.cut('#').0.replace("\t", " ")
   words = spaced.split(' ').filter(word => not word.is_empty())
-  prove every row: Row {
-    if line == line_of(row, Format { places, shown: places }) {
-      words == words_of(row, Format { places, shown: places })
-    }
+  prove every row: Row, format: Format {
+    if line == line_of(row, format) { words == words_of(row, format) }
   } by {
-    words_are_plain(row, Format { places, shown: places })
-    words_come_apart(words_of(row, Format { places, shown: places }))
+    words_are_plain(row, format)
+    words_come_apart(words_of(row, format))
   }
 
   if words.is_empty() { none } else { read_words(words, places) }
 }
 
 fn read_words(words: [Str], places: Places) -> Row fails Cause {
-  claim every row: Row {
-    if words == words_of(row, Format { places, shown: places }) { succeeds and result == row }
+  claim every row: Row, format: Format {
+    if format.is_within(places) and format.suits(row) and words == words_of(row, format) {
+      succeeds and result == row
+    }
   }
 
   match words {
@@ -79,14 +83,18 @@ fn read_words(words: [Str], places: Places) -> Row fails Cause {
 
 // Reads what comes after a row's span.
 fn read_repeating(span: Span, words: [Str], places: Places) -> Row fails Cause {
-  claim every numbers: Numbers {
-    if words == labeled("by", numbers, Format { places, shown: places }) {
+  claim every numbers: Numbers, format: Format {
+    if format.is_within(places)
+        and format.keeps_all(numbers)
+        and words == labeled("by", numbers, format) {
       succeeds and result == :band(span, numbers)
     }
   }
 
-  claim every numbers: Numbers {
-    if words == labeled("decades", numbers, Format { places, shown: places }) {
+  claim every numbers: Numbers, format: Format {
+    if format.is_within(places)
+        and format.keeps_all(numbers)
+        and words == labeled("decades", numbers, format) {
       succeeds and result == :pattern(span, numbers)
     }
   }
@@ -99,8 +107,10 @@ fn read_repeating(span: Span, words: [Str], places: Places) -> Row fails Cause {
 }
 
 fn read_numbers(words: [Str], places: Places) -> Numbers fails Cause {
-  claim every numbers: Numbers {
-    if words == numerals(numbers, Format { places, shown: places }) {
+  claim every numbers: Numbers, format: Format {
+    if format.is_within(places)
+        and format.keeps_all(numbers)
+        and words == numerals(numbers, format) {
       succeeds and result == numbers
     }
   }
@@ -110,8 +120,18 @@ fn read_numbers(words: [Str], places: Places) -> Numbers fails Cause {
 }
 
 fn read_number(word: Str, places: Places) -> Int fails Cause {
-  claim every units: Int {
-    if word == fixed_point_text(units, places) { succeeds and result == units }
+  claim every units: Int, format: Format {
+    if format.is_within(places) and format.keeps(units) and word == numeral(units, format) {
+      succeeds and result == units
+    }
+  }
+
+  prove every units: Int, format: Format {
+    if format.is_within(places) and format.keeps(units) and word == numeral(units, format) {
+      decimal.read(word, places) == units
+    }
+  } by {
+    more_places_read_it(word, units / pow10(places - format.shown), format.shown, places)
   }
 
   // decimal.read would also take +1, .5, 1. and 1e3.
@@ -185,8 +205,8 @@ fn places_for(units: Int, places: Places) -> Places {
   needed
 }
 
-// The format has to show at least the places that are needed.
 pub fn write(written: [Row], format: Format) -> Text {
+  proved require format.suits_all(written)
   claim result == text_of(written, format)
 
   var text = ""
@@ -282,6 +302,9 @@ pub spec fn numeral(units: Int, format: Format) -> [u8] {
   fixed_point_text(count, format.shown)
 }
 
+// Whether it's for a type with these places, and shows no more than those.
+pub spec fn Format.is_within(self, places: Int) -> Bool { @places == places and @shown <= places }
+
 // Whether any digits that aren't shown are zeros.
 pub spec fn Format.keeps(self, units: Int) -> Bool { units % pow10(@places - @shown) == 0 }
 
@@ -331,6 +354,18 @@ proof fn a_zero_fills_out(units: Int, places: Int) {
   division_is_unique(magnitude * 10, pow10(places + 1), magnitude / pow10(places), fraction * 10)
   prove if places > 0 {
     zero_padded(fraction * 10, places + 1) == zero_padded(fraction, places) + "0"
+  }
+}
+
+proof fn more_places_read_it(word: Str, count: Int, fewer: Places, more: Places) {
+  require decimal.read(word, fewer) == count, fewer <= more
+  require Int.min_value() <= count * pow10(more - fewer) <= Int.max_value()
+  decreases more - fewer
+  claim decimal.read(word, more) == count * pow10(more - fewer)
+
+  if fewer < more {
+    prove decimal.read(word, fewer + 1) == count * 10
+    more_places_read_it(word, count * 10, fewer + 1, more)
   }
 }
 
