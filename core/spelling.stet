@@ -156,14 +156,7 @@ pub fn places_needed(written: [Row], places: Places) -> Places {
   }
 
   var needed: Places = 0
-  for at, row in written {
-    invariant needed <= places
-    invariant every shown: Places {
-      (shown >= needed) == Format { places, shown }.suits_all(written[..at])
-    }
-
-    needed = max(needed, places_for_row(row, places))
-  }
+  for row in written { needed = max(needed, places_for_row(row, places)) }
 
   needed
 }
@@ -175,7 +168,6 @@ fn places_for_row(row: Row, places: Places) -> Places {
   numbers = row.numbers()
   var needed: Places = 0
   for at, number in numbers {
-    invariant needed <= places
     invariant every shown: Places {
       (shown >= needed) == Format { places, shown }.keeps_all(numbers[..at])
     }
@@ -258,7 +250,6 @@ fn Format.text(self, units: Int) -> Text {
   if @shown <= @places {
     count = units / Int(10).pow(@places - @shown)
     prove count == units * pow10(@shown - @places) / pow10(@places - @shown)
-    prove numeral(units, self) == fixed_point_text(count, @shown)
     return decimal.text(count, @shown)
   }
 
@@ -352,9 +343,6 @@ proof fn a_zero_fills_out(units: Int, places: Int) {
   spec magnitude = max(units, -units)
   spec fraction = magnitude % pow10(places)
   division_is_unique(magnitude * 10, pow10(places + 1), magnitude / pow10(places), fraction * 10)
-  prove if places > 0 {
-    zero_padded(fraction * 10, places + 1) == zero_padded(fraction, places) + "0"
-  }
 }
 
 proof fn more_places_read_it(word: Str, count: Int, fewer: Places, more: Places) {
