@@ -34,6 +34,7 @@ demo/main.stet is a whole program to start from. Build it with `stet build demo/
 | `Ladder<D>.from_list(values)` | Just those values, which may be in any order. |
 | `Ladder<D>.from_decades(pattern, from, to)` | A pattern such as `[1, 2, 5]` at each power of ten. `to` can be left out. |
 | `Ladder<D>.from_table(text)`, `to_table()` | A ladder from text, or as text. See Tables. |
+| `to_table_with_places(places)` | The same table, with that many decimal places in each number. |
 | `first_difference(other)` | The lowest value that's on just one of the two, or none if they have the same rungs, however they were built. |
 | `merge(other)` | The ladder with every rung of both. |
 | `intersect(other)` | The ladder of shared rungs, or none if there aren't any. |
@@ -95,10 +96,22 @@ A refusal is a `TableError`, which prints as a sentence. It has a `line`, counti
 
 `to_table` writes any ladder, with all of its type's places. Plain bands take at most a row each, and an endless one has no `to`. Lists and patterns are written with `at`, and a merge's cycles as bands with several steps. Ladders with the same rungs may be written differently, so compare them with `first_difference`.
 
+`to_table_with_places` writes the same rows with 0 to 18 places, which may be fewer or more than the type has.
+
+```stet
+test "a table is written with fewer places" {
+  ohms = Ladder<Price>.from_list([4.7, 100, 470])
+  expect ohms.to_table_with_places(1) == "at 4.7 100.0 470.0\n"
+  expect ohms.to_table_with_places(0) fails :too_few(1)
+}
+```
+
+It only adds or drops zeros, and never rounds. A refusal is a `PlacesError`: `:out_of_range` if the count isn't from 0 to 18, or `:too_few(needed)` with the fewest places that would do.
+
 ## Cost
 A band takes the same memory however many rungs it has. A step or a snap is a few binary searches, and a snap onto ten bands takes 100 to 150 ns.
 
-Reading a table takes time and memory by the length of its text. Writing one takes time and text by the ladder's memory.
+Reading a table takes time and memory by the length of its text. Writing one takes time and text by the ladder's memory, whatever places you choose.
 
 `first_difference` stores nothing, and its time goes by the bands and steps that the ladders store, however many rungs those make. It compares 100,000 plain bands with a band of 100,000 steps in under a second, and two merges that each store 13 million rungs in 10 s. It's slowest where one table has a very long cycle, and the other repeats it in many rows that mix long cycles with short ones: a 2 MB table that was made for that took 21 s.
 
@@ -119,8 +132,10 @@ These hold for all values of the types with 0, 2, 4, 8 or 18 places. A factor, o
 - A snap succeeds just when there's a rung in that direction and nothing is too large for its type. Otherwise its error names the cause.
 - Snapping in one direction never reverses the order of two numbers of one type, two sums or differences, or two products whose factors have one type.
 - A merge has just the rungs that are on either ladder, and an intersection just those on both.
-- Any ladder's table is accepted when it's read back in the same type, and gives exactly the same rungs.
-- Once a table's text has been split into rows and numbers, the ladder has exactly the rungs that they describe. They're refused just when there are none or one breaks a rule, and the cause is a real fault. That splitting is proved only for rows that are spelled as `to_table` spells them.
+- Any ladder's table, written with its type's places or fewer, is accepted when it's read back in the same type, and gives exactly the same rungs.
+- With any chosen places, a table has the same rows and words in the same order, and each number has its exact value and just that many places. The type's own count gives the same text as `to_table`.
+- A count of places is refused just when it's out of range or would drop a digit other than 0. The error says which, and `:too_few` has the fewest that would do.
+- Once a table's text has been split into rows and numbers, the ladder has exactly the rungs that they describe. They're refused just when there are none or one breaks a rule, and the cause is a real fault. That splitting is proved only for rows that are spelled as this package writes them, with the type's places or fewer.
 - `first_difference` gives none just when the rungs are the same, and otherwise the lowest value that's on just one ladder, whichever is compared with which.
 - An `Exact`'s `to` gives the equal value if the type has one, and otherwise none. `round` gives the one value that the rounding calls for, ties included, and none just when the type is too small for it. `is_zero` is true just for zero.
 - No call panics or runs forever, whatever text `from_table` is given. This leaves out printing a rung, an `Exact` or an error, and running out of memory, as a merge with a very long cycle can. Your program can't use that proof to satisfy its own `must not panic`, though `must only panic explicitly` works.
@@ -131,6 +146,7 @@ These are only tested:
 - Printing a rung, an `Exact` or an error.
 - That the merges which Cost calls small store little, and that intersecting bands is quick. Its times and megabytes were measured by hand.
 - Reading other spellings, such as comments, tabs, CRLF and extra zeros, refusing what isn't a row or a number that the type holds, and counting lines.
+- That a table written with more places than its type has reads back as the same rungs.
 - Which rows `to_table` chooses, and that reading, writing and comparing are quick (test/large_tables.stet).
 - That a new project can add the package and run the examples above (test/readme.sh).
 
