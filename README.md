@@ -122,7 +122,7 @@ Reading a table takes time and memory by the length of its text. Writing one tak
 **Other merges can run out of memory, and nothing limits them.** A cycle is as long as the least common multiple of the two steps, or the bands' overlap if that's shorter, and each rung in it takes 16 bytes during the merge. So endless bands with steps of 10,000.03 and 10,000.33 take 30 MB, and with 0.33333333 and 1 they take 2 GB. Each further merge can multiply that, even with a short list. If the steps come from someone else, limit `size()` first, since a merge never stores more rungs than its two ladders have.
 
 ## What's proved
-These hold for all values of the types with 0, 2, 4, 8 or 18 places. A factor, or a number for `snap_decimal`, can be of any of those five, whichever the ladder has.
+These are proved for ladders whose type has 0, 2, 4, 8 or 18 places. A factor, or a number for `snap_decimal`, can be of any of those five types, and needn't match the ladder's.
 - A ladder has exactly the rungs of its bands, list or pattern. They're refused just when they're faulty or have no rungs, and an error about bands or a pattern names a real fault, at the right position.
 - Every `Rung` is on the ladder that it came from and keeps that ladder, whichever call made it.
 - `rungs` gives just the rungs in its range, each once, from low to high.
@@ -134,17 +134,17 @@ These hold for all values of the types with 0, 2, 4, 8 or 18 places. A factor, o
 - A merge has just the rungs that are on either ladder, and an intersection just those on both.
 - Any ladder's table, written with its type's places or fewer, is accepted when it's read back in the same type, and gives exactly the same rungs.
 - With any chosen places, a table has the same rows and words in the same order, and each number has its exact value and just that many places. The type's own count gives the same text as `to_table`.
-- A count of places is refused just when it's out of range or would drop a digit other than 0. The error says which, and `:too_few` has the fewest that would do.
-- Once a table's text has been split into rows and numbers, the ladder has exactly the rungs that they describe. They're refused just when there are none or one breaks a rule, and the cause is a real fault. That splitting is proved only for rows that are spelled as this package writes them, with the type's places or fewer.
+- A count of places is refused just when it's out of range, or would drop a digit other than 0 from a number that `to_table` writes. The error says which, and `:too_few` has the fewest places that those numbers need. That can be more than the rungs need: after a merge or an intersection, the last row may have a step that neither ladder had (see REVIEWS.md).
+- A ladder that's read from a table has exactly the rungs that its rows describe. The rows are refused just when there are none or one breaks a rule, and the error names a real fault. Turning text into rows is proved only if the whole table is spelled as this package writes it, with the type's places or fewer. For other text, such as most tables written by hand, that part is only tested.
 - `first_difference` gives none just when the rungs are the same, and otherwise the lowest value that's on just one ladder, whichever is compared with which.
 - An `Exact`'s `to` gives the equal value if the type has one, and otherwise none. `round` gives the one value that the rounding calls for, ties included, and none just when the type is too small for it. `is_zero` is true just for zero.
-- No call panics or runs forever, whatever text `from_table` is given. This leaves out printing a rung, an `Exact` or an error, and running out of memory, as a merge with a very long cycle can. Your program can't use that proof to satisfy its own `must not panic`, though `must only panic explicitly` works.
+- No call panics or runs forever, whatever text `from_table` is given. This leaves out printing a rung, an `Exact` or an error, and running out of memory, which a merge can do, as can an intersection of merged ladders. You can call the package from code marked `must only panic explicitly`, but this proof doesn't satisfy `must not panic`.
 
 The proofs stop at those five types, which proofs/types.stet chooses. Types with other places run the same code, and tests compare their `times` and `snap_decimal` with a search of every rung.
 
 These are only tested:
 - Printing a rung, an `Exact` or an error.
-- That the merges which Cost calls small store little, and that intersecting bands is quick. Its times and megabytes were measured by hand.
+- That a merge which adds few or no rungs to a band stores little, and that intersecting evenly spaced bands is quick. The times and sizes under Cost were measured by hand.
 - Reading other spellings, such as comments, tabs, CRLF and extra zeros, refusing what isn't a row or a number that the type holds, and counting lines.
 - That a table written with more places than its type has reads back as the same rungs.
 - Which rows `to_table` chooses, and that reading, writing and comparing are quick (test/large_tables.stet).
