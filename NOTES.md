@@ -1,7 +1,7 @@
 # Notes
 
 ## Open questions
-- **What if the chosen places are too few for one of a table's numbers,** as 1 is for 0.05? The ticket only refuses counts outside 0 to 18, but rounding would break rule 8. So that's refused too, and the error gives the fewest places that would do. It could instead write just those numbers with more places, but then the count wouldn't apply to all alike.
+- **Does rule 14 cover a program marked `must not panic`?** Such a program builds, but isn't released. Stet doesn't use a package's proofs for that line, even if the package has the line too, and about 30 of this package's guards need those proofs. The ticket only names the mark for explicit panics, so the rule leaves this one out.
 
 ## Rules that always hold
 1. A ladder has exactly the rungs that I described, and every value sits exactly on one of them.
@@ -17,6 +17,7 @@
 11. Comparing finds no difference just when the rungs are the same, and otherwise finds the lowest.
 12. Choosing a table's places changes only how its numbers are written: it has the same rows, with the same words, in the same order.
 13. Asking for the type's own number of places gives just the same text as not asking.
+14. A program that builds with this package is never refused a release because of the package, unless it's marked `must not panic`.
 
 ## Other rules
 - Bands may leave gaps, and may be negative. Bands that overlap by more than a shared end, or are out of order, are refused.
@@ -34,4 +35,5 @@
 - A table with no rows is refused at line 1.
 - A byte order mark at the start of a table is ignored. A CR with no LF after it doesn't end a line or separate words.
 - A band that starts on the last rung of the one before may be written from its second rung, or that one to its last but one. A band that adds no rung may get no row, and one with a single rung may be written with `at`.
+- Too few places for one of a table's numbers are refused, with the fewest that would do.
 - The places that a table needs go by all the numbers in its rows. That includes the step of an endless band whose second rung is too large for the type.

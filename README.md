@@ -1,7 +1,7 @@
 # ladder
 Numbers that may take only certain values, such as price ticks or preferred sizes. Build a `Ladder` of the values that are allowed, and then step along it, measure distances in rungs, and snap other numbers onto it. Rungs are in a `Decimal` type of your choice, so everything is exact. For whole numbers, use `Decimal(0)`.
 
-Add it to a project with `stet add PATH/TO/THIS/FOLDER local/ladder`.
+Add it to a project with `stet add PATH/TO/THIS/FOLDER local/ladder`. Your code can be marked `must only panic explicitly` or `must terminate`, but not `must not panic`, for which Stet doesn't accept this package's proofs.
 
 ```stet
 import local/ladder { Band, Ladder }
@@ -138,7 +138,7 @@ These are proved for ladders whose type has 0, 2, 4, 8 or 18 places. A factor, o
 - A ladder that's read from a table has exactly the rungs that its rows describe. The rows are refused just when there are none or one breaks a rule, and the error names a real fault. Turning text into rows is proved only if the whole table is spelled as this package writes it, with the type's places or fewer. For other text, such as most tables written by hand, that part is only tested.
 - `first_difference` gives none just when the rungs are the same, and otherwise the lowest value that's on just one ladder, whichever is compared with which.
 - An `Exact`'s `to` gives the equal value if the type has one, and otherwise none. `round` gives the one value that the rounding calls for, ties included, and none just when the type is too small for it. `is_zero` is true just for zero.
-- No call panics or runs forever, whatever text `from_table` is given. This leaves out printing a rung, an `Exact` or an error, and running out of memory, which a merge can do, as can an intersection of merged ladders. You can call the package from code marked `must only panic explicitly`, but this proof doesn't satisfy `must not panic`.
+- No call panics or runs forever, whatever text `from_table` is given. This leaves out printing a rung, an `Exact` or an error, and running out of memory, which a merge can do, as can an intersection of merged ladders.
 
 The proofs stop at those five types, which proofs/types.stet chooses. Types with other places run the same code, and tests compare their `times` and `snap_decimal` with a search of every rung.
 
@@ -149,5 +149,6 @@ These are only tested:
 - That a table written with more places than its type has reads back as the same rungs.
 - Which rows `to_table` chooses, and that reading, writing and comparing are quick (test/large_tables.stet).
 - That a new project can add the package and run the examples above (test/readme.sh).
+- That a program which makes every call can be released, with any number of places, and if it's marked `must only panic explicitly` or `must terminate` (test/release_every_call.sh, and slow/ for all 19 types).
 
 Tests also compare stepping, ranges, snapping, combining and tables with plain lists and sets. To check it all, run `stet prove --thorough` and `stet test --thorough --scripts`. The proofs take three to six minutes on four cores the first time.

@@ -2,6 +2,9 @@
 //
 // A Ladder is the set of values that are allowed, and a Rung is one of them. D is the Decimal type
 // that they're written in, so nothing here is ever approximate.
+//
+// A caller's release checks this generic code again, without the help of most claims. So what only
+// a claim can show is tested here with an explicit panic, and proved.stet shows that none happens.
 
 pub module
 
@@ -222,6 +225,9 @@ pub fn Ladder.rungs(self, from: D? = none, to: D? = none) -> Rungs<D> {
 
 pub Rungs<D> is Iterator {
   fn next(edit self) -> Rung<D>? {
+    // This shows a caller that its loop ends.
+    claim @end == old @end and (result is none or old @index < @index <= @end)
+
     claim identical(@source(), (old self).source())
     claim if result is some(rung) {
       identical(rung.ladder, @source()) and (old self).is_ahead(rung.value.units)
@@ -326,7 +332,7 @@ fn Ladder.rung_for(self, target: Target, direction: Direction) -> Rung<D> fails 
 
   index = snapping.snap(@grid.value, target, direction)
     else fail if direction is :floor { SnapError.no_rung_below } else { SnapError.no_rung_above }
-  @at(index)
+  @rung_at(index) else panic("a snap chooses one of the ladder's rungs")
 }
 
 // Combining two ladders
@@ -381,7 +387,8 @@ pub fn Ladder.from_table(text: Str) -> Ladder<D> fails TableError {
   }
 
   built = rows.to_grid(sheet.rows) catch fault {
-    fail TableError { line: sheet.lines[fault.at] + 1, cause: fault.cause }
+    index = sheet.lines.get(fault.at) else panic("a fault is in one of the rows")
+    fail TableError { line: index + 1, cause: fault.cause }
   }
 
   Ladder<D>.of_grid(built) else fail TableError { line: 1, cause: :no_rungs }

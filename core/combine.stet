@@ -66,7 +66,8 @@ pub fn combine(left: Grid, right: Grid, keep: Keep) -> Grid {
 
 fn merged_piece(left: Grid, right: Grid, start: Edge) -> Piece {
   require start <= Int.max_value()
-  claim result.stretch.start == start and result.is_right(left, right, :either)
+  claim result.stretch.start == start
+  claim result.is_right(left, right, :either)
 
   whole = stretches.overlap(stretches.rest_of_run(left, start), stretches.rest_of_run(right, start))
   stretch = if whole.cycle_size(left) <= whole.cycle_size(right) {
@@ -149,7 +150,8 @@ fn merged_rungs(left: Grid, right: Grid, start: Edge, end: Edge) -> List<Int> {
 
 fn shared_piece(left: Grid, right: Grid, start: Edge) -> Piece {
   require start <= Int.max_value()
-  claim result.stretch.start == start and result.is_right(left, right, :both)
+  claim result.stretch.start == start
+  claim result.is_right(left, right, :both)
 
   (first, second) = (stretches.rest_of_run(left, start), stretches.rest_of_run(right, start))
   stretch = stretches.overlap(first, second)

@@ -127,7 +127,8 @@ pub fn Grid.count_between(self, start: Edge, end: Edge) -> Count {
 
 // The lowest rung that's at or above the start.
 pub fn Grid.next_from(self, start: Edge) -> Int? {
-  claim if result is some(next) { next >= start and @is_rung(next) }
+  claim if result is some(next) { next >= start }
+  claim if result is some(next) { @is_rung(next) }
   claim every value: Int {
     if value >= start and @is_rung(value) { result is some(next) and next <= value }
   }
@@ -135,7 +136,13 @@ pub fn Grid.next_from(self, start: Edge) -> Int? {
   proof ranks_follow_values(self)
   proof rank_splits_at(self, start)
   index = @count_below(start)
-  if index < @size() { @at(index) } else { none }
+  if index >= @size() { return none }
+
+  // A caller's `must terminate` needs this to see that our loops end, and can't use the proof
+  // above.
+  next = @at(index)
+  if next < start { panic("a rung with a higher index is higher") }
+  next
 }
 
 // Lists the rungs in start..end.
