@@ -367,6 +367,11 @@ pub fn Ladder.intersect(self, other: Ladder<D>) -> Ladder<D>? {
 //     from 5 to 100 decades 1 2 5
 //     at 470 510
 pub fn Ladder.from_table(text: Str) -> Ladder<D> fails TableError {
+  // Whoever wrote a CR meant it to end a line, so no row can be hidden behind one.
+  claim if succeeds {
+    every at, byte in text.bytes { byte != '\r' or text.get(at + 1) == '\n' }
+  }
+
   claim succeeds
     == (spelling.read(text, D.places) returns sheet
       and sheet.rows.size > 0
