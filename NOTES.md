@@ -18,6 +18,7 @@
 12. Choosing a table's places changes only how its numbers are written: it has the same rows, with the same words, in the same order.
 13. Asking for the type's own number of places gives just the same text as not asking.
 14. A program that builds with this package is never refused a release because of the package, unless it's marked `must not panic`.
+15. No table is accepted if it has a CR with no LF directly after it.
 
 ## Other rules
 - Bands may leave gaps, and may be negative. Bands that overlap by more than a shared end, or are out of order, are refused.
@@ -33,7 +34,8 @@
 - In a table, a `decades` row starts at its `from` and ends at its `to`, even if they aren't rungs, and the rows' order goes by those.
 - A `decades` row with no `to` covers every number below the next row's start. So with two places, `from 0.01 decades 1 4.7` is refused before `at 0.05`, because of 0.047.
 - A table with no rows is refused at line 1.
-- A byte order mark at the start of a table is ignored. A CR with no LF after it doesn't end a line or separate words.
+- A byte order mark at the start of a table is ignored.
+- A table with a lone CR is refused for the first one, even if an earlier line has another fault.
 - A band that starts on the last rung of the one before may be written from its second rung, or that one to its last but one. A band that adds no rung may get no row, and one with a single rung may be written with `at`.
 - Too few places for one of a table's numbers are refused, with the fewest that would do.
 - The places that a table needs go by all the numbers in its rows. That includes the step of an endless band whose second rung is too large for the type.

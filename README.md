@@ -81,7 +81,7 @@ test "a table is read, written and compared" {
 
 - Rows go from low to high, one on each line. A row may start where the one before ends, or above that.
 - A `from` row with no `to` goes on to just short of the next row's start, which has to be above its own. As the last row, it has no end.
-- Words are in lower case, separated by spaces or tabs. Lines end in LF or CRLF. Blank lines are ignored, as is anything from `#` to the line's end.
+- Words are in lower case, separated by spaces or tabs. Lines end in LF or CRLF, and any other CR is refused, even in a comment. Blank lines are ignored, as is anything from `#` to the line's end.
 - A number is an optional minus, digits, and optionally a point and more digits. It's never rounded, though extra zeros are fine.
 
 A refusal is a `TableError`, which prints as a sentence. It has a `line`, counting every line from 1, and a `cause`:
@@ -89,6 +89,7 @@ A refusal is a `TableError`, which prints as a sentence. It has a `line`, counti
 | What's at fault | `TableCause` |
 |-|-|
 | The table has no rows | `:no_rungs` |
+| A CR has no LF directly after it | `:lone_cr`, whatever else is wrong |
 | A row | `:not_a_row`, or `:out_of_order` for the later of two |
 | A number | `:not_a_number`, `:too_many_places`, `:too_large` |
 | A band | `:step_not_positive`, `:end_not_a_rung` |
@@ -136,6 +137,7 @@ These are proved for ladders whose type has 0, 2, 4, 8 or 18 places. A factor, o
 - With any chosen places, a table has the same rows and words in the same order, and each number has its exact value and just that many places. The type's own count gives the same text as `to_table`.
 - A count of places is refused just when it's out of range, or would drop a digit other than 0 from a number that `to_table` writes. The error says which, and `:too_few` has the fewest places that those numbers need. That can be more than the rungs need: after a merge or an intersection, the last row may have a step that neither ladder had (see REVIEWS.md).
 - A ladder that's read from a table has exactly the rungs that its rows describe. The rows are refused just when there are none or one breaks a rule, and the error names a real fault. Turning text into rows is proved only if the whole table is spelled as this package writes it, with the type's places or fewer. For other text, such as most tables written by hand, that part is only tested.
+- No table is accepted if it has a CR with no LF directly after it.
 - `first_difference` gives none just when the rungs are the same, and otherwise the lowest value that's on just one ladder, whichever is compared with which.
 - An `Exact`'s `to` gives the equal value if the type has one, and otherwise none. `round` gives the one value that the rounding calls for, ties included, and none just when the type is too small for it. `is_zero` is true just for zero.
 - No call panics or runs forever, whatever text `from_table` is given. This leaves out printing a rung, an `Exact` or an error, and running out of memory, which a merge can do, as can an intersection of merged ladders.
@@ -145,7 +147,7 @@ The proofs stop at those five types, which proofs/types.stet chooses. Types with
 These are only tested:
 - Printing a rung, an `Exact` or an error.
 - That a merge which adds few or no rungs to a band stores little, and that intersecting evenly spaced bands is quick. The times and sizes under Cost were measured by hand.
-- Reading other spellings, such as comments, tabs, CRLF and extra zeros, refusing what isn't a row or a number that the type holds, and counting lines.
+- Reading other spellings, such as comments, tabs, CRLF and extra zeros, refusing what isn't a row or a number that the type holds, counting lines, and the error for a lone CR.
 - That a table written with more places than its type has reads back as the same rungs.
 - Which rows `to_table` chooses, and that reading, writing and comparing are quick (test/large_tables.stet).
 - That a new project can add the package and run the examples above (test/readme.sh).

@@ -459,6 +459,7 @@ pub TableError is Shown {
   fn text(self) -> LogLine {
     match @cause {
       :no_rungs => "the table has no rungs, since there's no row on line {@line} or after it"
+      :lone_cr => "line {@line} has a CR with no LF after it, but lines have to end in LF or CRLF"
       :not_a_row => "line {@line} isn't a band, a pattern or a list"
       :not_a_number => "line {@line} has something else where a number should be"
       :too_many_places => "a number on line {@line} has too many decimal places"

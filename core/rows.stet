@@ -14,6 +14,7 @@ pub type Row = band(Span, Numbers) | pattern(Span, Numbers) | list(Numbers)
 // Why a table was refused.
 pub type Cause =
   | no_rungs
+  | lone_cr
   | not_a_row
   | not_a_number
   | too_many_places

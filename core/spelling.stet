@@ -19,9 +19,16 @@ pub fn read(text: Str, places: Places) -> Sheet fails Fault {
 
   contents = text.lines()
   prove every written: List<Row>, format: Format {
-    if text == text_of(written, format) { contents == written.map(row => line_of(row, format)) }
+    if text == text_of(written, format) {
+      not text.bytes.has('\r') and contents == written.map(row => line_of(row, format))
+    }
   } by {
     lines_come_apart(written, format)
+  }
+
+  // If lines end in CR alone, a comment would swallow all the rows after it.
+  if find_lone_cr(text) is some(at) {
+    fail Fault { at: text.bytes[..at].count(byte => byte == '\n'), cause: :lone_cr }
   }
 
   var found = List<Row>(), lines = List<Size>()
@@ -40,6 +47,15 @@ pub fn read(text: Str, places: Places) -> Sheet fails Fault {
   }
 
   Sheet { rows: found, lines }
+}
+
+// The position of the first CR that has no LF directly after it.
+fn find_lone_cr(text: Str) -> Size? {
+  for at, byte in text.bytes {
+    if byte == '\r' and text.get(at + 1) != '\n' { return at }
+  }
+
+  none
 }
 
 // Returns none for a line that's blank, or has only a comment.
@@ -381,7 +397,7 @@ proof fn words_come_apart(words: [[u8]]) {
 proof fn lines_come_apart(written: [Row], format: Format) {
   decreases written.size
   claim text_of(written, format).line_list() == written.map(row => line_of(row, format))
-  claim every byte in text_of(written, format) { byte <= 'z' }
+  claim every byte in text_of(written, format) { byte <= 'z' and byte != '\r' }
 
   if written.size > 0 {
     words_are_plain(written[0], format)

@@ -50,7 +50,10 @@ test "blanks, comments and line ends change no row, and every line counts" (
       indexes.push(index)
     }
 
-    if layout.comment is some(comment) { text.add("#" + comment.replace("\n", "")) }
+    if layout.comment is some(comment) {
+      text.add("#" + comment.replace("\n", "").replace("\r", ""))
+    }
+
     text.add(if layout.has_cr { "\r\n" } else { "\n" })
   }
 

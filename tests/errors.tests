@@ -27,6 +27,7 @@ fn table_message(cause: TableCause) -> Text { "{TableError { line: 7, cause }}" 
 
 test table_message {
   :no_rungs                  => "the table has no rungs, since there's no row on line 7 or after it"
+  :lone_cr                   => "line 7 has a CR with no LF after it, but lines have to end in LF or CRLF"
   :not_a_row                 => "line 7 isn't a band, a pattern or a list"
   :not_a_number              => "line 7 has something else where a number should be"
   :too_many_places           => "a number on line 7 has too many decimal places"

@@ -108,10 +108,13 @@ test refusal {
   "from 1 to 5 by 1\nat 9 4"            => (2, :out_of_order)
   "from 1 to 7 decades 1 2 5\nat 6"     => (2, :out_of_order)
   "\r\nat 5\r\n\r\n# lower\r\nat 4\r\n" => (5, :out_of_order)
+  "at 1\r2"                             => (1, :lone_cr)
+  "at 1\r\r\n"                          => (1, :lone_cr)
+  "at x\nat 2\r"                        => (2, :lone_cr)
 }
 
 test "a number has one spelling, wherever it is" {
-  word = each("1,000", "1e3", "+1", ".5", "1.", "-", "--1", "-.5", "1.2.3", "1_0", "١", "1\r2")
+  word = each("1,000", "1e3", "+1", ".5", "1.", "-", "--1", "-.5", "1.2.3", "1_0", "١")
   row = each("at N", "from N by 1", "from 0 to N by 1", "from 0 by 1 N", "from 1 decades N")
   expect refusal(row.replace("N", word)) == (1, :not_a_number)
 }
