@@ -2,7 +2,8 @@
 // proportion to what it stores.
 
 import ladder { Ladder }
-import ./helpers { Coin, difference, endless, written }
+import ./helpers { Coin, Whole, difference, endless, written }
+import ./model { Small, Step }
 
 type Mills = Decimal(3)
 
@@ -34,4 +35,66 @@ test "nor does a band that shares all but one of a long list's rungs" {
 
   expected = Ladder<Mills>.from_table("at 0 0.005\nfrom 0.01 by 0.01")
   expect difference(Ladder<Mills>.from_table(text), expected) is none
+}
+
+type Stride = Int where 1 <= it <= 60
+type Many = Int where 1 <= it <= 400
+type Offset = Int where -100 <= it <= 50_000
+
+// The ways to describe the same rungs, each of which is stored differently.
+type Form = list | steps | row_each | row_for_two
+
+// Some of a band's rungs, which are `stride` steps apart, and a few other values.
+data Sharer { form: Form, skipped: Stride, stride: Stride, count: Many, others: List<Offset> }
+  where others.size <= 3
+
+fn Sharer.rungs(self, from: Int, step: Int) -> List<Int> {
+  shared = List.filled_by(@count, at => from + (@skipped - 1 + at * @stride) * step)
+  Set.of(shared + @others.map(offset => from + offset)).keys().sorted()
+}
+
+fn band_through(rungs: [Int]) -> Text {
+  if rungs.size == 1 { return "at {rungs[0]}" }
+
+  steps = List.filled_by(rungs.size - 1, at => "{rungs[at + 1] - rungs[at]}")
+  "from {rungs[0]} to {rungs[rungs.size - 1]} by {steps.join(" ")}"
+}
+
+fn Form.table_of(self, rungs: [Int]) -> Text {
+  match self {
+    :list => "at " + rungs.map(rung => "{rung}").join(" ")
+    :steps => band_through(rungs)
+    :row_each => rungs.map(rung => "at {rung}").join("\n")
+    :row_for_two => rungs.chunks(2).map(pair => band_through(pair)).join("\n")
+  }
+}
+
+// A band's row has up to six words. An added rung may take a row or two, or a short list.
+fn expect_small(band: Ladder<Whole>, other: Ladder<Whole>) {
+  added = other.size() - (other.intersect(band)?.size() else 0)
+  for both in [band.merge(other), other.merge(band)] {
+    expect both.size() == band.size() + added
+    expect written(both).words().count() <= 6 + 60 * added
+  }
+}
+
+test "a merge's size goes by the rungs that it adds to a band, and not those that it shares" (
+  from: Small,
+  step: Step,
+  has_end: Bool,
+  sharer: Sharer,
+) {
+  to = if has_end { " to {from + 30_000 * step}" } else { "" }
+  band = Ladder<Whole>.from_table("from {from}{to} by {step}")
+  expect_small(band, Ladder<Whole>.from_table(sharer.form.table_of(sharer.rungs(from, step))))
+}
+
+test "so it does if they come round again in a long cycle" (
+  stride: Stride,
+  count: Many,
+  laps: Step,
+) {
+  steps = " {2 * stride}".repeat(count) + " 1 1"
+  other = Ladder<Whole>.from_table("from 0 to {laps * (2 * stride * count + 2)} by{steps}")
+  expect_small(endless<Whole>(0, 2), other)
 }
