@@ -19,6 +19,7 @@
 13. Asking for the type's own number of places gives just the same text as not asking.
 14. A program that builds with this package is never refused a release because of the package, unless it's marked `must not panic`.
 15. No table is accepted if it has a CR with no LF directly after it.
+16. A merge that adds few rungs to an evenly spaced band stores little, however many rungs the two share, and whichever comes first.
 
 ## Other rules
 - Bands may leave gaps, and may be negative. Bands that overlap by more than a shared end, or are out of order, are refused.

@@ -2,15 +2,14 @@
 //
 // It works up through them a stretch at a time, where a stretch ends wherever a run of either grid
 // starts or ends, if not sooner. Both grids repeat within a stretch, so the answer does too, and
-// only its first cycle has to be worked out.
+// only its first cycle has to be worked out. Where covers.stet finds that a merge can keep one
+// grid, only that grid's runs count.
 
+import ./covers { Cover }
 import ./grid { Grid }
 import ./run { Edge, Run }
 import ./series
 import ./stretches { Stretch }
-
-// A split adds two runs, which take about as much memory as this many listed rungs.
-const split_overhead = 32
 
 // Solving for where two rungs meet takes about as long as skipping past this many.
 const solving_overhead = 8
@@ -40,6 +39,7 @@ spec fn Piece.is_right(self, left: Grid, right: Grid, keep: Keep) -> Bool {
 pub fn combine(left: Grid, right: Grid, keep: Keep) -> Grid {
   claim every value: Int { result.is_rung(value) == is_kept(left, right, keep, value) }
 
+  covered = if keep is :either { covers.find(left, right) } else { [] }
   var combined = Grid.empty(), start: Edge = grid.lowest
   while start <= Int.max_value() {
     decreases grid.past_highest - start
@@ -50,7 +50,7 @@ pub fn combine(left: Grid, right: Grid, keep: Keep) -> Grid {
     }
 
     Piece { stretch, cycle } = match keep {
-      :either => merged_piece(left, right, start)
+      :either => merged_piece(left, right, covered, start)
       :both => shared_piece(left, right, start)
     }
 
@@ -64,76 +64,22 @@ pub fn combine(left: Grid, right: Grid, keep: Keep) -> Grid {
   combined
 }
 
-fn merged_piece(left: Grid, right: Grid, start: Edge) -> Piece {
+fn merged_piece(left: Grid, right: Grid, covered: [Cover], start: Edge) -> Piece {
   require start <= Int.max_value()
+  proved require covers.are_right(covered, left, right)
   claim result.stretch.start == start
   claim result.is_right(left, right, :either)
 
-  whole = stretches.overlap(stretches.rest_of_run(left, start), stretches.rest_of_run(right, start))
-  stretch = if whole.cycle_size(left) <= whole.cycle_size(right) {
-    merged_stretch(left, right, start)
-  } else {
-    merged_stretch(right, left, start)
+  passed = covered.partition_point(cover => cover.end <= start)
+  if covered.get(passed) is some(cover) and cover.start <= start < cover.end {
+    kept = cover.side.of(left, right)
+    own = stretches.rest_of_run(kept, start)
+    stretch = own.until(min(own.end, cover.end))
+    return Piece { stretch, cycle: kept.between(start, start + stretch.period) }
   }
 
-  Piece { stretch, cycle: merged_rungs(left, right, start, start + stretch.period) }
-}
-
-// A stretch over which the merge repeats. Until the sparse grid adds a rung, the merge is just the
-// dense grid, and can keep its period.
-fn merged_stretch(sparse: Grid, dense: Grid, start: Edge) -> Stretch {
-  require start <= Int.max_value()
-  claim result.start == start
-  claim every value: Int {
-    if start <= value < result.end {
-      is_kept(sparse, dense, :either, value) == is_kept(sparse, dense, :either, result.fold(value))
-    }
-  }
-
-  sparse_stretch = stretches.rest_of_run(sparse, start)
-  dense_stretch = stretches.rest_of_run(dense, start)
-  whole = stretches.overlap(sparse_stretch, dense_stretch)
-
-  // A grid that repeats with one period repeats with any multiple of it.
-  proof stretches.still_repeats(sparse, sparse_stretch, whole)
-  proof stretches.still_repeats(dense, dense_stretch, whole)  // The same goes for the other grid.
-
-  added = first_added(sparse, dense, start, start + whole.period)
-    else return dense_stretch.until(whole.end)
-  if not should_split(whole, sparse, dense, dense_stretch) { return whole }
-
-  // This stops short of the added rung, or else holds just that.
-  dense_stretch.until(max(added, start + 1))
-}
-
-// The sparse grid's lowest rung in start..end that the dense grid doesn't have.
-fn first_added(sparse: Grid, dense: Grid, start: Edge, end: Edge) -> Int? {
-  claim if result is some(added) { start <= added < end }
-  claim every value: Int {
-    if start <= value < (result else end) and sparse.is_rung(value) { dense.is_rung(value) }
-  }
-
-  var from: Edge = start
-  while sparse.next_from(from) is some(rung) and rung < end {
-    decreases end - from
-    invariant start <= from
-    invariant every value: Int {
-      if start <= value < from and sparse.is_rung(value) { dense.is_rung(value) }
-    }
-
-    if not dense.has(rung) { return rung }
-    from = i128(rung) + 1
-  }
-
-  none
-}
-
-// Whether a merge would take less memory if it gave each of the sparse grid's rungs its own run.
-// Otherwise, adding two distant rungs to a fine band would list all of the band between them.
-fn should_split(whole: Stretch, sparse: Grid, dense: Grid, dense_stretch: Stretch) -> Bool {
-  splits = sparse.count_between(whole.start, whole.end)
-  cost_of_each = split_overhead + dense_stretch.cycle_size(dense)
-  splits < whole.cycle_size(dense) / cost_of_each
+  whole = stretches.of_both(left, right, start)
+  Piece { stretch: whole, cycle: merged_rungs(left, right, start, start + whole.period) }
 }
 
 fn merged_rungs(left: Grid, right: Grid, start: Edge, end: Edge) -> List<Int> {

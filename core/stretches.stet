@@ -50,6 +50,22 @@ pub fn rest_of_run(rungs: Grid, start: Edge) -> Stretch {
   Stretch { start, end: next.end, period: min(next.period, next.end - start) }
 }
 
+// The stretch from a value to wherever a run of either grid next starts or ends.
+pub fn of_both(left: Grid, right: Grid, start: Edge) -> Stretch {
+  require start <= Int.max_value()
+  claim result.start == start
+  claim result.suits(left) and result.suits(right)
+
+  (first, second) = (rest_of_run(left, start), rest_of_run(right, start))
+  whole = overlap(first, second)
+
+  // A grid that repeats with one period repeats with any multiple of it.
+  proof still_repeats(left, first, whole)
+  proof still_repeats(right, second, whole)  // The same goes for the other grid.
+
+  whole
+}
+
 // The part that two stretches have in common, with a period that suits both.
 pub fn overlap(first: Stretch, second: Stretch) -> Stretch {
   require first.start == second.start
