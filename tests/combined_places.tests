@@ -1,0 +1,34 @@
+// A count of places that suits two ladders also suits their merge and their intersection.
+
+import ladder { Ladder }
+import ./helpers { Coin, difference, endless, values }
+
+type Ether = Decimal(18)
+
+fn rewritten<D: Decimal>(steps: Ladder<D>, places: Int) -> Ladder<D> {
+  again = Ladder<D>.from_table(steps.to_table_with_places(places))
+  expect difference(again, steps) is none
+  again
+}
+
+test "a merge that ends near the top of its type needs no more places than its rungs" {
+  (ones, half) = (endless<Ether>(0, 1), Ladder<Ether>.from_table("at 8.5"))
+  merged = if each(true, false) { ones.merge(half) } else { half.merge(ones) }
+  expect values(rewritten(merged, 1)) == [0, 1, 2, 3, 4, 5, 6, 7, 8, 8.5, 9]
+  expect merged.to_table_with_places(0) fails :too_few(1)
+}
+
+test "nor does a band that's merged with itself" {
+  fives = endless<Ether>(5, 5)
+  expect values(rewritten(fives.merge(fives), 0)) == [5]
+}
+
+test "nor does a merge whose cycle is too long for the type" {
+  merged = rewritten(endless<Ether>(1, 0.07).merge(endless<Ether>(1, 1.25)), 2)
+  expect merged.size() == 124 and merged.bottom().value == 1 and merged.top().value == 9.19
+}
+
+test "nor does such an intersection" {
+  common = try endless<Coin>(1, 100_000).intersect(endless<Coin>(1, 10_000.03))
+  expect values(rewritten(common, 2)) == [1]
+}
