@@ -235,6 +235,17 @@ pub proof fn a_refusal_names_the_fewest_places<D: Decimal>(
   }
 }
 
+// Someone who can write two tables with some places can write their combinations with those too.
+pub proof fn combining_needs_no_more_places<D: Decimal>(
+  first: Ladder<D>,
+  second: Ladder<D>,
+  places: Int,
+) {
+  require first.to_table_with_places(places) succeeds, second.to_table_with_places(places) succeeds
+  claim first.merge(second).to_table_with_places(places) succeeds
+  claim if first.intersect(second) is some(common) { common.to_table_with_places(places) succeeds }
+}
+
 // Someone who's told that a new table changes nothing, or nothing below some value, is never left
 // with a value there that only one of the tables allows.
 pub proof fn no_change_goes_unseen<D: Decimal>(before: Ladder<D>, after: Ladder<D>, value: D) {

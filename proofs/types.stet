@@ -46,6 +46,7 @@ fn use_ladder<D: Decimal>(value: D) {
     a_shorter_table_reads_back(steps, 0, value)
     its_own_places_change_nothing(steps)
     a_refusal_names_the_fewest_places(steps, 0, 0)
+    combining_needs_no_more_places(steps, steps, 0)
     no_change_goes_unseen(steps, steps, value)
   }
 

@@ -32,3 +32,41 @@ test "nor does such an intersection" {
   common = try endless<Coin>(1, 100_000).intersect(endless<Coin>(1, 10_000.03))
   expect values(rewritten(common, 2)) == [1]
 }
+
+type Tenths = Int where -92 <= it <= 92
+type Stride = Int where 1 <= it <= 92
+
+// Some values, and perhaps an endless band from the highest. An Ether holds up to 9.2, so such a
+// band has few rungs, and may stop partway through its first cycle.
+data Coarse { first: Tenths, others: List<Tenths>, steps: List<Stride> }
+  where others.size <= 3 and steps.size <= 3
+
+fn tenths(count: Int) -> Text { "{Ether.units(count * Int(10).pow(17))}" }
+
+fn Coarse.ladder(self) -> Ladder<Ether> {
+  listed = ([@first] + @others).sorted()
+  var text = "at " + listed.map(value => tenths(value)).join(" ")
+  if not @steps.is_empty() {
+    text.add("\nfrom {tenths(listed[listed.size - 1])} by ")
+    text.add(@steps.map(step => tenths(step)).join(" "))
+  }
+
+  Ladder<Ether>.from_table(text)
+}
+
+fn expect_places_of_rungs(steps: Ladder<Ether>) {
+  is_whole = values(steps).all(value => value.units % Int(10).pow(18) == 0)
+  _ = rewritten(steps, if is_whole { 0 } else { 1 })
+}
+
+test "any merge or intersection needs only the places that its rungs do" (
+  first: Coarse,
+  others: List<Coarse>,
+) {
+  var merged = first.ladder()
+  for other in others {
+    if merged.intersect(other.ladder()) is some(common) { expect_places_of_rungs(common) }
+    merged = merged.merge(other.ladder())
+    expect_places_of_rungs(merged)
+  }
+}
