@@ -20,6 +20,7 @@
 14. A program that builds with this package is never refused a release because of the package, unless it's marked `must not panic`.
 15. No table is accepted if it has a CR with no LF directly after it.
 16. A merge that adds few rungs to an evenly spaced band stores little, however many rungs the two share, and whichever comes first.
+17. A count of places that suits two ladders also suits their merge and their intersection.
 
 ## Other rules
 - Bands may leave gaps, and may be negative. Bands that overlap by more than a shared end, or are out of order, are refused.
@@ -40,3 +41,4 @@
 - A band that starts on the last rung of the one before may be written from its second rung, or that one to its last but one. A band that adds no rung may get no row, and one with a single rung may be written with `at`.
 - Too few places for one of a table's numbers are refused, with the fewest that would do.
 - The places that a table needs go by all the numbers in its rows. That includes the step of an endless band whose second rung is too large for the type.
+- A merge or an intersection has no such step. If its last cycle doesn't come round within the type, that's written with `at`, and so it doesn't go on when it's read in a larger type.

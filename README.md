@@ -135,7 +135,8 @@ These are proved for ladders whose type has 0, 2, 4, 8 or 18 places. A factor, o
 - A merge has just the rungs that are on either ladder, and an intersection just those on both.
 - Any ladder's table, written with its type's places or fewer, is accepted when it's read back in the same type, and gives exactly the same rungs.
 - With any chosen places, a table has the same rows and words in the same order, and each number has its exact value and just that many places. The type's own count gives the same text as `to_table`.
-- A count of places is refused just when it's out of range, or would drop a digit other than 0 from a number that `to_table` writes. The error says which, and `:too_few` has the fewest places that those numbers need. That can be more than the rungs need: after a merge or an intersection, the last row may have a step that neither ladder had (see REVIEWS.md).
+- A count of places is refused just when it's out of range, or would drop a digit other than 0 from a number that `to_table` writes. The error says which, and `:too_few` has the fewest places that those numbers need.
+- A count of places that suits two ladders also suits their merge and their intersection.
 - A ladder that's read from a table has exactly the rungs that its rows describe. The rows are refused just when there are none or one breaks a rule, and the error names a real fault. Turning text into rows is proved only if the whole table is spelled as this package writes it, with the type's places or fewer. For other text, such as most tables written by hand, that part is only tested.
 - No table is accepted if it has a CR with no LF directly after it.
 - `first_difference` gives none just when the rungs are the same, and otherwise the lowest value that's on just one ladder, whichever is compared with which.

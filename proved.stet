@@ -6,8 +6,10 @@
 
 part proofs/types
 
-import ./core/grid
+import ./core/grid { Grid }
+import ./core/rows
 import ./core/snapping { Target }
+import ./core/spelling { Format }
 import ./ladder { Band, Direction, Exact, Ladder, Rung, Rungs, SnapError, Snapped }
 
 pub proof fn every_rung_is_between_the_ends<D: Decimal>(steps: Ladder<D>, value: D) {
@@ -241,9 +243,21 @@ pub proof fn combining_needs_no_more_places<D: Decimal>(
   second: Ladder<D>,
   places: Int,
 ) {
+  require 0 <= places <= 18
   require first.to_table_with_places(places) succeeds, second.to_table_with_places(places) succeeds
   claim first.merge(second).to_table_with_places(places) succeeds
   claim if first.intersect(second) is some(common) { common.to_table_with_places(places) succeeds }
+
+  format = Format { places: D.places, shown: places }
+  spelling.places_go_by_rungs(first.as_grid(), format)
+  spelling.places_go_by_rungs(second.as_grid(), format)
+  prove every combined: Grid {
+    if combined.is_trim() and format.keeps_rungs(combined) {
+      format.suits_all(rows.of_grid(combined))
+    }
+  } by {
+    spelling.places_go_by_rungs(combined, format)
+  }
 }
 
 // Someone who's told that a new table changes nothing, or nothing below some value, is never left

@@ -38,11 +38,13 @@ spec fn Piece.is_right(self, left: Grid, right: Grid, keep: Keep) -> Bool {
 
 pub fn combine(left: Grid, right: Grid, keep: Keep) -> Grid {
   claim every value: Int { result.is_rung(value) == is_kept(left, right, keep, value) }
+  claim result.is_trim()
 
   covered = if keep is :either { covers.find(left, right) } else { [] }
   var combined = Grid.empty(), start: Edge = grid.lowest
   while start <= Int.max_value() {
     decreases grid.past_highest - start
+    invariant combined.is_trim()
 
     // The answer is complete below the start, and has nothing else yet.
     invariant every value: Int {
@@ -54,14 +56,25 @@ pub fn combine(left: Grid, right: Grid, keep: Keep) -> Grid {
       :both => shared_piece(left, right, start)
     }
 
-    if not cycle.is_empty() {
-      combined.push(Run.new(start, stretch.end, stretch.period, cycle))
-    }
-
+    if not cycle.is_empty() { combined.push(trim_run(stretch, cycle)) }
     start = stretch.end
   }
 
   combined
+}
+
+// A cycle that doesn't come round again may have had its period cut to fit the stretch. Ending the
+// run on its last rung keeps that from being written as a step.
+fn trim_run(stretch: Stretch, take cycle: List<Int>) -> Run {
+  proved require run.is_cycle(cycle, stretch.start, stretch.period)
+  claim result.is_trim() and result.start == stretch.start and result.end <= stretch.end
+  claim every value: Int {
+    result.has(value) == (stretch.start <= value < stretch.end and cycle.has(stretch.fold(value)))
+  }
+
+  repeats = cycle[0] + stretch.period < stretch.end
+  end = if repeats { stretch.end } else { i128(cycle[cycle.size - 1]) + 1 }
+  Run.new(stretch.start, end, stretch.period, cycle)
 }
 
 fn merged_piece(left: Grid, right: Grid, covered: [Cover], start: Edge) -> Piece {

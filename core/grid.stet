@@ -21,6 +21,10 @@ pub spec fn Grid.is_rung(self, value: Int) -> Bool {
   any run in @runs { run.has(value) }
 }
 
+pub spec fn Grid.is_trim(self) -> Bool {
+  every run in @runs { run.is_trim() }
+}
+
 // How many rungs are below the limit, by counting them one at a time.
 pub spec fn Grid.rank(self, limit: Int) -> Int {
   decreases max(limit - lowest, 0)

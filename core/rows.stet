@@ -2,7 +2,7 @@
 
 import ./decades
 import ./grid { Grid }
-import ./run { Count, Edge, Run }
+import ./run { Edge, Run }
 
 pub type Numbers = List<Int> where it.size > 0
 
@@ -222,11 +222,19 @@ fn pattern_rungs(span: Span, pattern: Numbers, next: Int?) -> Numbers fails Caus
 pub fn of_grid(rungs: Grid) -> List<Row> {
   claim result.size <= rungs.runs.size and every at in 0..result.size { is_sound(result, at) }
   claim every value: Int { describes(result, value) == rungs.is_rung(value) }
+  claim every row in result { row is not :pattern(_, _) }
+  claim if rungs.is_trim() {
+    every row in result { row.is_measured_on(rungs) }
+  }
 
   var rows = List<Row>()
   for at, whole in rungs.runs {
     invariant rows.size <= at
       and every row in rows { row.is_sound(none) and row is not :pattern(_, _) }
+    invariant if rungs.is_trim() {
+      every row in rows { row.is_measured_on(rungs) }
+    }
+
     invariant every later in 1..rows.size { rows[later - 1].ends_below(rows[later].span().from) }
     invariant if at < rungs.runs.size and rows.last() is some(row) {
       row.ends_below(rungs.runs[at].start)
@@ -259,26 +267,27 @@ fn of_run(rungs: Grid, whole: Run) -> Row? {
       and (whole.end == grid.past_highest or row.ends_below(whole.end))
   }
 
+  claim if whole.is_trim() and result is some(row) { row.is_measured_on(rungs) }
+
   proof grid.ranks_follow_values(rungs)
   proof grid.rank_splits_at(rungs, whole.start)
   proof grid.rank_splits_at(rungs, whole.end)
-  count = rungs.count_between(whole.start, whole.end)
-  if count == 0 { return none }
+  if rungs.count_between(whole.start, whole.end) == 0 { return none }
 
   last = rungs.at(rungs.count_below(whole.end) - 1)
-  if should_list(whole, count) { return :list(rungs.between(whole.start, whole.end)) }
+  if should_list(whole) { return :list(rungs.between(whole.start, whole.end)) }
 
   to: Int? = if whole.end == grid.past_highest { none } else { last }
   :band(Span { from: whole.cycle[0], to }, steps_of(whole))
 }
 
-fn should_list(whole: Run, count: Count) -> Bool {
+fn should_list(whole: Run) -> Bool {
   // Its steps might not fit in an Int, and it comes round twice at most.
   if whole.period > Int.max_value() { return true }
 
   // An endless band is still written as one, even if its second rung is too large for the type.
   is_endless = whole.end == grid.past_highest and whole.cycle.last() != Int.max_value()
-  count <= whole.cycle.size and not is_endless
+  not whole.repeats() and not is_endless
 }
 
 fn steps_of(whole: Run) -> Numbers {
@@ -289,14 +298,29 @@ fn steps_of(whole: Run) -> Numbers {
       == (whole.cycle[0] <= value < whole.end and is_reached(result, value - whole.cycle[0]))
   }
 
+  claim if whole.repeats() {
+    every step in result {
+      any low: Int { whole.has(low) and whole.has(low + step) }
+    }
+  }
+
   next_lap = whole.cycle[0] + whole.period
   var steps = List<Int>()
   for at, rung in whole.cycle {
     invariant steps.size == at and are_positive(steps)
     invariant steps.sum() == (whole.cycle.get(at) else next_lap) - whole.cycle[0]
     invariant every taken in 0..at { steps[..taken].sum() == whole.cycle[taken] - whole.cycle[0] }
+    invariant every taken in 0..at {
+      whole.cycle[taken] + steps[taken] == (whole.cycle.get(taken + 1) else next_lap)
+    }
 
     steps.push(Int((whole.cycle.get(at + 1) else next_lap) - rung))
+  }
+
+  prove every at in 0..steps.size {
+    if whole.repeats() {
+      whole.has(whole.cycle[at]) and whole.has(whole.cycle[at] + steps[at])
+    }
   }
 
   steps
@@ -318,6 +342,19 @@ pub spec fn Row.has(self, next: Int?, value: Int) -> Bool {
     :band(span, steps) => span.covers(next, value) and is_reached(steps, value - span.from)
     :pattern(span, pattern) => span.covers(next, value) and is_repeat(pattern, value)
     :list(values) => values.has(value)
+  }
+}
+
+// Whether each of a row's numbers is one of a grid's rungs, or the distance between two of them.
+pub spec fn Row.is_measured_on(self, rungs: Grid) -> Bool {
+  match self {
+    :band(span, steps) => rungs.is_rung(span.from)
+      and rungs.is_rung(span.to else span.from)
+      and every step in steps {
+        any low: Int { rungs.is_rung(low) and rungs.is_rung(low + step) }
+      }
+    :pattern(_, _) => false
+    :list(values) => every value in values { rungs.is_rung(value) }
   }
 }
 

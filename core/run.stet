@@ -54,6 +54,13 @@ pub fn Run.of(values: [Int]) -> Run {
   Run.new(start, end, end - start, rungs)
 }
 
+// Whether the cycle comes round again before the run ends.
+pub fn Run.repeats(self) -> Bool { @cycle[0] + @period < @end }
+
+// A run that doesn't repeat never takes the step from its last rung to the next lap. If it also
+// ends on that rung, as a list does, a table has no reason to write that step.
+pub spec fn Run.is_trim(self) -> Bool { @repeats() or @end == @cycle[@cycle.size - 1] + 1 }
+
 pub spec fn Run.has(self, value: Int) -> Bool {
   @start <= value < @end and @cycle.has(@start + (value - @start) % @period)
 }

@@ -1,6 +1,7 @@
 // How a table's rows are spelled as text.
 
 import decimal { Places }
+import ./grid { Grid }
 import ./rows { Cause, Fault, Numbers, Row, Span }
 
 // `lines` has the index of each row's line.
@@ -329,6 +330,72 @@ pub spec fn Format.suits(self, row: Row) -> Bool {
 
 pub spec fn Format.suits_all(self, written: [Row]) -> Bool {
   every row in written { @suits(row) }
+}
+
+pub spec fn Format.keeps_rungs(self, rungs: Grid) -> Bool {
+  every value: Int {
+    if rungs.is_rung(value) { @keeps(value) }
+  }
+}
+
+// A grid's table needs at least the places that its rungs do, and a trim grid's needs no more.
+pub proof fn places_go_by_rungs(rungs: Grid, format: Format) {
+  spec written = rows.of_grid(rungs)
+  claim if format.suits_all(written) { format.keeps_rungs(rungs) }
+  claim if rungs.is_trim() and format.keeps_rungs(rungs) { format.suits_all(written) }
+
+  prove every row in written {
+    if row.is_measured_on(rungs) and format.keeps_rungs(rungs) { format.suits(row) }
+  } by {
+    measures_are_kept(row, rungs, format)
+  }
+
+  prove every at in 0..written.size {
+    every value: Int {
+      if format.suits(written[at]) and written[at].has(rows.next_start(written, at), value) {
+        format.keeps(value)
+      }
+    }
+  } by {
+    a_row_keeps_its_rungs(written[at], rows.next_start(written, at), format)
+  }
+}
+
+proof fn measures_are_kept(row: Row, rungs: Grid, format: Format) {
+  claim if row.is_measured_on(rungs) and format.keeps_rungs(rungs) { format.suits(row) }
+}
+
+proof fn a_row_keeps_its_rungs(row: Row, next: Int?, format: Format) {
+  require row is not :pattern(_, _)
+  claim every value: Int {
+    if format.suits(row) and row.has(next, value) { format.keeps(value) }
+  }
+
+  if row is :band(span, steps) and format.keeps_all(steps) {
+    prove every taken in 0..=steps.size { format.keeps(steps[..taken].sum()) } by {
+      a_sum_is_kept(steps[..taken], format)
+    }
+
+    prove every value: Int {
+      if format.keeps(span.from) and rows.is_reached(steps, value - span.from) {
+        format.keeps(value)
+      }
+    } by {
+      laps_are_kept(value - span.from, steps.sum(), format)
+    }
+  }
+}
+
+proof fn a_sum_is_kept(numbers: [Int], format: Format) {
+  require format.keeps_all(numbers)
+  decreases numbers.size
+  claim format.keeps(numbers.sum())
+
+  if numbers.size > 0 { a_sum_is_kept(numbers[1..], format) }
+}
+
+proof fn laps_are_kept(distance: Int, lap: Int, format: Format) {
+  claim if lap > 0 and format.keeps(lap) and format.keeps(distance % lap) { format.keeps(distance) }
 }
 
 proof fn zeros_are_counted(rest: Int, zeros: Int, cut: Int) {
