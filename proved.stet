@@ -243,20 +243,24 @@ pub proof fn combining_needs_no_more_places<D: Decimal>(
   second: Ladder<D>,
   places: Int,
 ) {
-  require 0 <= places <= 18
-  require first.to_table_with_places(places) succeeds, second.to_table_with_places(places) succeeds
-  claim first.merge(second).to_table_with_places(places) succeeds
-  claim if first.intersect(second) is some(common) { common.to_table_with_places(places) succeeds }
+  spec suits_both =
+    first.to_table_with_places(places) succeeds and second.to_table_with_places(places) succeeds
+  claim if suits_both { first.merge(second).to_table_with_places(places) succeeds }
+  claim if suits_both and first.intersect(second) is some(common) {
+    common.to_table_with_places(places) succeeds
+  }
 
-  format = Format { places: D.places, shown: places }
-  spelling.places_go_by_rungs(first.as_grid(), format)
-  spelling.places_go_by_rungs(second.as_grid(), format)
-  prove every combined: Grid {
-    if combined.is_trim() and format.keeps_rungs(combined) {
-      format.suits_all(rows.of_grid(combined))
+  if 0 <= places <= 18 {
+    format = Format { places: D.places, shown: places }
+    spelling.places_go_by_rungs(first.as_grid(), format)
+    spelling.places_go_by_rungs(second.as_grid(), format)
+    prove every combined: Grid {
+      if combined.is_trim() and format.keeps_rungs(combined) {
+        format.suits_all(rows.of_grid(combined))
+      }
+    } by {
+      spelling.places_go_by_rungs(combined, format)
     }
-  } by {
-    spelling.places_go_by_rungs(combined, format)
   }
 }
 
