@@ -116,11 +116,23 @@ Reading a table takes time and memory by the length of its text. Writing one tak
 
 `first_difference` stores nothing, and its time goes by the bands and steps that the ladders store, however many rungs those make. It compares 100,000 plain bands with a band of 100,000 steps in under a second, and two merges that each store 13 million rungs in 10 s. It's slowest where one table has a very long cycle, and the other repeats it in many rows that mix long cycles with short ones: a 2 MB table that was made for that took 21 s.
 
-`intersect` solves for where two bands meet, so it's quick whatever their steps. For ladders that came from merges, its time can grow with the product of the rungs that they store.
+**`merge` and `intersect` can take very long or run out of memory, and nothing limits them.** Both work through each pair of overlapping rows, one from each ladder, so their costs add up over those pairs. A row's *period* is the sum of its steps. A pair's *common cycle* is as long as the least common multiple of their periods, or their overlap if that's shorter. A merged ladder's row can have millions of steps, and `to_table` shows them.
 
-`merge` stores one cycle of each pair of overlapping bands, so steps of 0.02 and 0.05 merge into six stored rungs, however far they go. If one band has all the other's rungs, it just keeps that band.
+### Merging
+`merge` stores the rungs in each common cycle, so steps of 0.02 and 0.05 merge into six stored rungs, however far they go. If it takes less memory, it keeps one ladder's row instead, and splits that at each rung that the other adds. So adding few rungs to an evenly spaced band stores little, however many rungs the two share, and whichever comes first.
 
-**Other merges can run out of memory, and nothing limits them.** A cycle is as long as the least common multiple of the two steps, or the bands' overlap if that's shorter, and each rung in it takes 16 bytes during the merge. So endless bands with steps of 10,000.03 and 10,000.33 take 30 MB, and with 0.33333333 and 1 they take 2 GB. Each further merge can multiply that, even with a short list. If the steps come from someone else, limit `size()` first, since a merge never stores more rungs than its two ladders have.
+- **Memory** otherwise goes by the rungs in the common cycles, which take 16 bytes each during the merge. With two places, endless bands with steps of 10,000.03 and 10,000.33 take 30 MB. With eight, 0.33333333 and 1 take 2 GB. Each further merge can multiply that, even with a short list. If the steps come from someone else, limit `size()` first, since a merge never stores more rungs than its two ladders have.
+- **Time** goes by what's stored, and by the sparser row's rungs in each common cycle, which are visited even if they add nothing. So it can go by one ladder's rows times the other's steps. That 30 MB merge has 2 million steps, and merging it with every cent takes 0.6 s. If the cents are in 30 rows that start 10,000,000,000 apart, it takes 15 s.
+
+### Intersecting
+`intersect` solves for where two bands meet, so it's quick if each has one step, however large.
+
+- **Memory** goes by the shared rungs in the common cycles, at 8 bytes each, even if they turn out to be evenly spaced. For each pair of rows, that can be the product of their numbers of steps, whether those came from a table or a merge.
+- **Time** goes by that product for each pair of rows, or by the sparser row's rungs in their common cycle if those are fewer.
+
+So with no places, `from 0 by 1 1 … 1 2` with 10,000 ones and the same with 10,001 have 100 million rungs in their common cycle, and intersecting them takes 27 s and 765 MB.
+
+Merges that were quick can be far worse. With two places, merge `from 0 to 100000000 by 0.02` with `from 0 to 100003000 by 1000.03`, and separately with `from 0 to 100019000 by 1000.19`. Each has 100,000 steps, and their common cycle is their whole overlap. So intersecting them lists all 5 billion rungs of the first band, which would take 40 GB and about half an hour.
 
 ## What's proved
 These are proved for ladders whose type has 0, 2, 4, 8 or 18 places. A factor, or a number for `snap_decimal`, can be of any of those five types, and needn't match the ladder's.
