@@ -70,7 +70,7 @@ fn cover_stretch(edit covers: List<Cover>, left: Grid, right: Grid, whole: Stret
   proved require are_right(covers, left, right) and whole.suits(left) and whole.suits(right)
   claim are_right(covers, left, right)
 
-  base = cheapest_base(left, right, whole) else return
+  base = cheapest_base(left, right, whole, covers.last()?.side) else return
   var from = whole.start
   while base.added is some(added) and added.next_from(from) is some(rung) {
     decreases grid.past_highest - from
@@ -96,13 +96,15 @@ fn add(edit covers: List<Cover>, cover: Cover) {
 }
 
 // Returns none if it's cheaper to list the stretch's cycle. The denser grid usually wins, and
-// trying it first limits the search for what's added to the sparser.
-fn cheapest_base(left: Grid, right: Grid, whole: Stretch) -> Base? {
+// trying it first limits the search for what's added to the sparser. If they're alike, the side
+// that was kept just before carries on.
+fn cheapest_base(left: Grid, right: Grid, whole: Stretch, previous: Side?) -> Base? {
   proved require whole.suits(left) and whole.suits(right)
   claim if result is some(base) { base.is_right(left, right, whole) }
 
   (on_left, on_right) = (whole.cycle_size(left), whole.cycle_size(right))
-  denser: Side = if on_left > on_right { :left } else { :right }
+  prefers_left = if on_left == on_right { previous == :left } else { on_left > on_right }
+  denser: Side = if prefers_left { :left } else { :right }
   listing = run_overhead + max(on_left, on_right)
   first = base_within(left, right, denser, whole, listing)
   budget = if first is some(base) { base.cost - 1 } else { listing }

@@ -98,3 +98,7 @@ test "so it does if they come round again in a long cycle" (
   other = Ladder<Whole>.from_table("from 0 to {laps * (2 * stride * count + 2)} by{steps}")
   expect_small(endless<Whole>(0, 2), other)
 }
+
+test "a band stays whole if the other ladder's last row is its last rung" {
+  expect_small(Ladder<Whole>.from_table("from 0 to 9 by 1"), Ladder<Whole>.from_table("at 0\nat 9"))
+}
