@@ -127,26 +127,25 @@ fn base_within(left: Grid, right: Grid, side: Side, whole: Stretch, budget: i128
   unsplit = cycle_size + if own.end > whole.end { 0 } else { run_overhead }
   if unsplit > budget { return none }
 
-  // A split makes two more runs, one of which lists the cycle again, and it comes on every lap.
+  // A split makes two more runs, one of which lists the cycle again.
   split = split_overhead + cycle_size
-  laps = (whole.end - whole.start - 1) / whole.period + 1
-  splits = (budget - unsplit) / split
-  cycle = try added_rungs(kept, side.other().of(left, right), whole, splits / laps)
+  most_splits = (budget - unsplit) / split
+  whole_laps = (whole.end - whole.start) / whole.period
+  cycle = try added_rungs(kept, side.other().of(left, right), whole, most_splits / whole_laps)
   if cycle.is_empty() { return Base { side, added: none, cost: unsplit } }
 
-  prove cycle.size * laps <= splits
-  prove cycle.size * laps * split <= splits * split
-  cost = unsplit + cycle.size * laps * split
   var added = Grid.empty()
   added.push(Run.new(whole.start, whole.end, whole.period, cycle))
-  Base { side, added, cost }
+  splits = added.size()
+  if splits > most_splits { return none }
+
+  prove splits * split <= most_splits * split
+  Base { side, added, cost: unsplit + splits * split }
 }
 
 // The other grid's rungs in the stretch's first period that the kept one lacks, or none if there
 // are more than the limit.
 fn added_rungs(kept: Grid, other: Grid, whole: Stretch, limit: i128) -> List<Int>? {
-  require limit >= 0
-  claim if result is some(added) { added.size <= limit }
   claim if result is some(added) {
     run.is_rising(added) and every value: Int {
       added.has(value)
@@ -160,14 +159,14 @@ fn added_rungs(kept: Grid, other: Grid, whole: Stretch, limit: i128) -> List<Int
   var added = List<Int>(), from: Edge = whole.start
   while other.next_from(from) is some(rung) and rung < end {
     decreases end - from
-    invariant whole.start <= from <= end and added.size <= limit and run.is_rising(added)
+    invariant whole.start <= from <= end and run.is_rising(added)
     invariant every value: Int {
       added.has(value)
         == (whole.start <= value < from and other.is_rung(value) and not kept.is_rung(value))
     }
 
     if not kept.has(rung) {
-      if added.size == limit { return none }
+      if added.size >= limit { return none }
       added.push(rung)
     }
 

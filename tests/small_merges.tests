@@ -102,3 +102,8 @@ test "so it does if they come round again in a long cycle" (
 test "a band stays whole if the other ladder's last row is its last rung" {
   expect_small(Ladder<Whole>.from_table("from 0 to 9 by 1"), Ladder<Whole>.from_table("at 0\nat 9"))
 }
+
+test "a lap that has only just begun isn't counted as adding rungs" {
+  other = Ladder<Whole>.from_table("from 4 to 464 by 1 1 90 92 92 92 92")
+  expect_small(endless<Whole>(0, 4), other)
+}
