@@ -153,13 +153,13 @@ These are proved for ladders whose type has 0, 2, 4, 8 or 18 places. A factor, o
 - No table is accepted if it has a CR with no LF directly after it.
 - `first_difference` gives none just when the rungs are the same, and otherwise the lowest value that's on just one ladder, whichever is compared with which.
 - An `Exact`'s `to` gives the equal value if the type has one, and otherwise none. `round` gives the one value that the rounding calls for, ties included, and none just when the type is too small for it. `is_zero` is true just for zero.
-- No call panics or runs forever, whatever text `from_table` is given. This leaves out printing a rung, an `Exact` or an error, and running out of memory, which a merge can do, as can an intersection of merged ladders.
+- No call panics or runs forever, whatever text `from_table` is given. This leaves out printing a rung, an `Exact` or an error, and running out of memory, which a merge or an intersection can do.
 
 The proofs stop at those five types, which proofs/types.stet chooses. Types with other places run the same code, and tests compare their `times` and `snap_decimal` with a search of every rung.
 
 These are only tested:
 - Printing a rung, an `Exact` or an error.
-- That a merge which adds few or no rungs to a band stores little, and that intersecting evenly spaced bands is quick. The times and sizes under Cost were measured by hand.
+- That a merge which adds few or no rungs to a band stores little (test/large_merges.stet has the largest), and that intersecting bands of one step is quick. The times and sizes under Cost were measured by hand.
 - Reading other spellings, such as comments, tabs, CRLF and extra zeros, refusing what isn't a row or a number that the type holds, counting lines, and the error for a lone CR.
 - That a table written with more places than its type has reads back as the same rungs.
 - Which rows `to_table` chooses, and that reading, writing and comparing are quick (test/large_tables.stet).

@@ -349,7 +349,8 @@ pub fn Ladder.merge(self, other: Ladder<D>) -> Ladder<D> {
     else panic("a merge keeps every rung, and each ladder has one")
 }
 
-// The ladder of the rungs that are on both, or none if there aren't any.
+// The ladder of the rungs that are on both, or none if there aren't any. Rows with many steps can
+// take a great deal of time and memory to intersect: see Cost in README.md.
 pub fn Ladder.intersect(self, other: Ladder<D>) -> Ladder<D>? {
   claim terminates
   claim every units: Int {
