@@ -259,6 +259,7 @@ pub proof fn combining_needs_no_more_places<D: Decimal>(
         format.suits_all(rows.of_grid(combined))
       }
     } by {
+      // A merge or an intersection is trim, and has only rungs of the two.
       spelling.places_go_by_rungs(combined, format)
     }
   }

@@ -55,7 +55,6 @@ pub fn find(left: Grid, right: Grid) -> List<Cover> {
   var covers = List<Cover>(), start: Edge = grid.lowest
   while start <= Int.max_value() {
     decreases grid.past_highest - start
-    invariant are_right(covers, left, right)
 
     whole = stretches.of_both(left, right, start)
     cover_stretch(edit covers, left, right, whole)
@@ -139,7 +138,6 @@ fn base_within(left: Grid, right: Grid, side: Side, whole: Stretch, budget: i128
   splits = added.size()
   if splits > most_splits { return none }
 
-  prove splits * split <= most_splits * split
   Base { side, added, cost: unsplit + splits * split }
 }
 

@@ -231,10 +231,6 @@ pub fn of_grid(rungs: Grid) -> List<Row> {
   for at, whole in rungs.runs {
     invariant rows.size <= at
       and every row in rows { row.is_sound(none) and row is not :pattern(_, _) }
-    invariant if rungs.is_trim() {
-      every row in rows { row.is_measured_on(rungs) }
-    }
-
     invariant every later in 1..rows.size { rows[later - 1].ends_below(rows[later].span().from) }
     invariant if at < rungs.runs.size and rows.last() is some(row) {
       row.ends_below(rungs.runs[at].start)

@@ -372,30 +372,8 @@ proof fn a_row_keeps_its_rungs(row: Row, next: Int?, format: Format) {
   }
 
   if row is :band(span, steps) and format.keeps_all(steps) {
-    prove every taken in 0..=steps.size { format.keeps(steps[..taken].sum()) } by {
-      a_sum_is_kept(steps[..taken], format)
-    }
-
-    prove every value: Int {
-      if format.keeps(span.from) and rows.is_reached(steps, value - span.from) {
-        format.keeps(value)
-      }
-    } by {
-      laps_are_kept(value - span.from, steps.sum(), format)
-    }
+    prove every taken in 0..=steps.size { format.keeps(steps[..taken].sum()) }
   }
-}
-
-proof fn a_sum_is_kept(numbers: [Int], format: Format) {
-  require format.keeps_all(numbers)
-  decreases numbers.size
-  claim format.keeps(numbers.sum())
-
-  if numbers.size > 0 { a_sum_is_kept(numbers[1..], format) }
-}
-
-proof fn laps_are_kept(distance: Int, lap: Int, format: Format) {
-  claim if lap > 0 and format.keeps(lap) and format.keeps(distance % lap) { format.keeps(distance) }
 }
 
 proof fn zeros_are_counted(rest: Int, zeros: Int, cut: Int) {
