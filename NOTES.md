@@ -39,6 +39,5 @@
 - A byte order mark at the start of a table is ignored.
 - A table with a lone CR is refused for the first one, even if an earlier line has another fault.
 - A band that starts on the last rung of the one before may be written from its second rung, or that one to its last but one. A band that adds no rung may get no row, and one with a single rung may be written with `at`.
-- Too few places for one of a table's numbers are refused, with the fewest that would do.
 - The places that a table needs go by all the numbers in its rows. That includes the step of an endless band whose second rung is too large for the type.
 - A merge or an intersection has no such step. If its last cycle doesn't come round within the type, that's written with `at`, and so it doesn't go on when it's read in a larger type.
