@@ -1,7 +1,7 @@
 // A count of places that suits two ladders also suits their merge and their intersection.
 
 import ladder { Ladder }
-import ./helpers { Coin, difference, endless, values }
+import ./helpers { Coin, difference, endless, prices, values }
 
 type Ether = Decimal(18)
 
@@ -21,6 +21,13 @@ test "a merge that ends near the top of its type needs no more places than its r
 test "nor does a band that's merged with itself" {
   fives = endless<Ether>(5, 5)
   expect values(rewritten(fives.merge(fives), 0)) == [5]
+}
+
+test "a band that outgrows its type goes on in a larger one, but its merge with itself doesn't" {
+  fives = Ladder<Ether>.from_table("from 5 by 5")
+  (band, merged) = (fives.to_table_with_places(0), fives.merge(fives).to_table_with_places(0))
+  expect band == "from 5 by 5\n" and merged == "at 5\n"
+  expect prices(band).has(10) and not prices(merged).has(10)
 }
 
 test "nor does a merge whose cycle is too long for the type" {

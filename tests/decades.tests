@@ -1,5 +1,5 @@
 import ladder { Ladder }
-import ./helpers { Price, Whole, values }
+import ./helpers { Finest, Price, Whole, values }
 
 test "a pattern repeats both up and down, however it's written" {
   patterns: List<List<Price>> = [[1, 2, 5], [500, 200, 100], [1, 2, 5, 10], [0.01, 20, 0.5]]
@@ -12,6 +12,13 @@ test "a pattern repeats both up and down, however it's written" {
 test "a pattern with no end goes as far as its type does" {
   steps = Ladder<Whole>.from_decades([1, 2, 5], from: 1)
   expect steps.size() == 57 and steps.top().value == 5_000_000_000_000_000_000
+}
+
+test "a number above the last rung that an endless pattern's type holds snaps back to it" {
+  steps = Ladder<Finest>.from_decades([1, 2, 5], from: 1)
+  nearest = steps.snap(9, :nearest)
+  expect steps.size() == 3 and nearest.rung.value == 5 and nearest.remainder == 4
+  expect steps.snap(9, :ceiling) fails :no_rung_above
 }
 
 test "a rung that the type can't hold is refused, but only if it's in range" {
@@ -29,6 +36,11 @@ test "a bad pattern or range is refused" {
   expect Ladder<Price>.from_decades([1, each(0, -2)], from: 1) fails :pattern_not_positive(1)
   expect Ladder<Price>.from_decades([], from: 1) fails :no_rungs
   expect Ladder<Price>.from_decades([1], from: 2, to: each(9, 1, -5)) fails :no_rungs
+}
+
+test "the first faulty number of a pattern is the one that's reported" {
+  expect Ladder<Price>.from_decades([4.7, 0], from: 0.01) fails :too_many_places(0)
+  expect Ladder<Price>.from_decades([0, 4.7], from: 0.01) fails :pattern_not_positive(0)
 }
 
 type Small = Int where 1 <= it <= 999

@@ -3,6 +3,7 @@ import ladder { Band, Ladder, Rung }
 pub type Price = Decimal(2)
 pub type Whole = Decimal(0)
 pub type Coin = Decimal(8)
+pub type Finest = Decimal(18)
 
 pub fn rung<D: Decimal>(steps: Ladder<D>, value: D) -> Rung<D> {
   steps.rung(value) else panic("the test names a rung")

@@ -76,6 +76,11 @@ test "numbers are read in the ladder's own type" {
   }
 }
 
+test "a table that's cut short can be accepted, with other rungs" {
+  text = "from 0.01 by 0.01\nfrom 3 by 0.25"
+  expect difference(prices(text), prices(text.first_bytes(text.size - 1))) == 3.2
+}
+
 test "steps can add up to more than the type holds" {
   expect values(Ladder<Ether>.from_table("from -9 by 9 8 1 9 9 9")) == [-9, 0, 8, 9]
   expect values(Ladder<Ether>.from_table("from -9 by 2 9")) == [-9, -7, 2, 4]
@@ -98,6 +103,8 @@ test refusal {
   "at -92233720368547758.09"            => (1, :too_large)
   "from 0 decades 1"                    => (1, :start_not_positive)
   "from 1 decades 1 0"                  => (1, :pattern_not_positive)
+  "from 0.01 decades 0 4.7"             => (1, :pattern_not_positive)
+  "from 0.01 decades 4.7 0"             => (1, :pattern_needs_more_places)
   "from 0.01 decades 4.7"               => (1, :pattern_needs_more_places)
   "from 0.01 decades 1 4.7\nat 0.05"    => (1, :pattern_needs_more_places)
   "from 3 to 4 decades 1 2 5\nat 9"     => (1, :pattern_has_no_rung)
@@ -111,6 +118,18 @@ test refusal {
   "at 1\r2"                             => (1, :lone_cr)
   "at 1\r\r\n"                          => (1, :lone_cr)
   "at x\nat 2\r"                        => (2, :lone_cr)
+}
+
+test "a line that can't be read is reported before a row's order, and that before its steps" {
+  faulty = "# ticks\n\nfrom 1 by 0\n"
+  expect refusal(faulty + "at 2") == (3, :step_not_positive)
+  expect refusal(faulty + "at 0") == (4, :out_of_order)
+  expect refusal(faulty + "at x") == (4, :not_a_number)
+}
+
+test "a byte order mark is only ignored before the first line" {
+  expect values(prices("\u{feff}at 1\nat 2")) == [1, 2]
+  expect refusal("at 1\n\u{feff}at 2") == (2, :not_a_row)
 }
 
 test "a number has one spelling, wherever it is" {

@@ -37,6 +37,12 @@ test "nor does a band that shares all but one of a long list's rungs" {
   expect difference(Ladder<Mills>.from_table(text), expected) is none
 }
 
+test "a merge splits a band at the one rung that it adds" {
+  band = Ladder<Mills>.from_table("from 0 to 10 by 0.01")
+  expect written(merged(band, Ladder<Mills>.from_table("at 5.005"), each(false, true)))
+    == "from 0.000 to 5.000 by 0.010\nat 5.005\nfrom 5.010 to 10.000 by 0.010\n"
+}
+
 type Stride = Int where 1 <= it <= 60
 type Many = Int where 1 <= it <= 400
 type Offset = Int where -100 <= it <= 50_000

@@ -1,5 +1,5 @@
 import ladder { Band, Ladder }
-import ./helpers { Price, Whole, endless, prices, written }
+import ./helpers { Price, Whole, difference, endless, prices, written }
 import ./model { Sketch }
 
 type Ether = Decimal(18)
@@ -44,6 +44,10 @@ test "a rung that two bands share is written once" {
     Ladder<Price>.from_bands([Band { from: 0.01, to: 3, step: 0.01 }, Band { from: 3, step: 0.05 }])
 
   expect written(ticks) == "from 0.01 to 3.00 by 0.01\nfrom 3.05 by 0.05\n"
+
+  read = prices("from 0.01 to 3 by 0.01\nfrom 3 by 0.05")
+  expect written(read) == "from 0.01 to 2.99 by 0.01\nfrom 3.00 by 0.05\n"
+  expect difference(read, ticks) is none
 }
 
 test "merges and intersections read back" (first: Sketch, changes: List<(Bool, Sketch)>) {
