@@ -16,10 +16,13 @@ import ./core/compare
 import ./core/decades
 import ./core/exact
 import ./core/grid { Grid }
-import ./core/rows
 import ./core/run { Edge }
 import ./core/snapping { Target }
-import ./core/spelling { Format }
+import ./core/tables/precision
+import ./core/tables/reading
+import ./core/tables/rows
+import ./core/tables/spelling { Format }
+import ./core/tables/writing
 
 // A ladder never changes, and its copies share their memory.
 pub type Ladder<D: Decimal> { grid: Frozen<Grid> } where grid.size() > 0
@@ -374,21 +377,21 @@ pub fn Ladder.from_table(text: Str) -> Ladder<D> fails TableError {
   }
 
   claim succeeds
-    == (spelling.read(text, D.places) returns sheet
+    == (reading.read(text, D.places) returns sheet
       and sheet.rows.size > 0
       and every at in 0..sheet.rows.size { rows.is_sound(sheet.rows, at) })
   claim if succeeds {
-    spelling.read(text, D.places) returns sheet
+    reading.read(text, D.places) returns sheet
       and every units: Int { result.is_rung(units) == rows.describes(sheet.rows, units) }
   }
 
-  claim if fails error and spelling.read(text, D.places) returns sheet {
+  claim if fails error and reading.read(text, D.places) returns sheet {
     (error.cause is :no_rungs and sheet.rows.is_empty()) or any at, index in sheet.lines {
       error.line == index + 1 and rows.is_fault(sheet.rows, at, error.cause)
     }
   }
 
-  sheet = spelling.read(text, D.places) catch fault {
+  sheet = reading.read(text, D.places) catch fault {
     fail TableError { line: fault.at + 1, cause: fault.cause }
   }
 
@@ -402,7 +405,7 @@ pub fn Ladder.from_table(text: Str) -> Ladder<D> fails TableError {
 
 // Writes text from which from_table gets the same rungs, in proportion to the ladder's memory.
 pub fn Ladder.to_table(self) -> Text {
-  spelling.write(rows.of_grid(@grid.value), Format { places: D.places, shown: D.places })
+  writing.write(rows.of_grid(@grid.value), Format { places: D.places, shown: D.places })
 }
 
 // Writes the same rows as to_table, with 0 to 18 decimal places in each number. Nothing is rounded.
@@ -418,9 +421,9 @@ pub fn Ladder.to_table_with_places(self, places: Int) -> Text fails PlacesError 
   written = rows.of_grid(@grid.value)
 
   // A table whose numbers were rounded would describe other rungs, without saying so.
-  needed = spelling.places_needed(written, D.places)
+  needed = precision.places_needed(written, D.places)
   if shown < needed { fail :too_few(needed) }
-  spelling.write(written, Format { places: D.places, shown })
+  writing.write(written, Format { places: D.places, shown })
 }
 
 // Comparing two ladders

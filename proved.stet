@@ -7,9 +7,10 @@
 part proofs/types
 
 import ./core/grid { Grid }
-import ./core/rows
 import ./core/snapping { Target }
-import ./core/spelling { Format }
+import ./core/tables/precision
+import ./core/tables/rows
+import ./core/tables/spelling { Format }
 import ./ladder { Band, Direction, Exact, Ladder, Rung, Rungs, SnapError, Snapped }
 
 pub proof fn every_rung_is_between_the_ends<D: Decimal>(steps: Ladder<D>, value: D) {
@@ -252,15 +253,15 @@ pub proof fn combining_needs_no_more_places<D: Decimal>(
 
   if 0 <= places <= 18 {
     format = Format { places: D.places, shown: places }
-    spelling.places_go_by_rungs(first.as_grid(), format)
-    spelling.places_go_by_rungs(second.as_grid(), format)
+    precision.places_go_by_rungs(first.as_grid(), format)
+    precision.places_go_by_rungs(second.as_grid(), format)
     prove every combined: Grid {
-      if combined.is_trim() and format.keeps_rungs(combined) {
+      if combined.is_trim() and precision.keeps_rungs(format, combined) {
         format.suits_all(rows.of_grid(combined))
       }
     } by {
       // A merge or an intersection is trim, and has only rungs of the two.
-      spelling.places_go_by_rungs(combined, format)
+      precision.places_go_by_rungs(combined, format)
     }
   }
 }

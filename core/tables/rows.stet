@@ -1,8 +1,8 @@
 // The rows of a table, apart from how they're spelled, and how to get from them to a grid and back.
 
-import ./decades
-import ./grid { Grid }
-import ./run { Edge, Run }
+import ../decades
+import ../grid { Grid }
+import ../run { Edge, Run }
 
 pub type Numbers = List<Int> where it.size > 0
 
@@ -43,18 +43,6 @@ pub fn Row.span(self) -> Span {
   match self {
     :band(span, _) | :pattern(span, _) => span
     :list(values) => Span { from: values.min() else panic("a list isn't empty"), to: values.max() }
-  }
-}
-
-// Each number that's written in the row.
-pub fn Row.numbers(self) -> List<Int> {
-  match self {
-    :band(span, numbers) | :pattern(span, numbers) => if span.to is some(to) {
-      [span.from, to] + numbers
-    } else {
-      [span.from] + numbers
-    }
-    :list(values) => values
   }
 }
 

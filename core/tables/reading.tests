@@ -1,6 +1,7 @@
+import ./writing
+
 test "any row reads back as it was written, with any places" (row: Row, places: Places) {
-  var text = ""
-  write_row(edit text, row, Format { places, shown: places })
+  text = writing.write([row], Format { places, shown: places })
   expect read_row(try text.strip_suffix("\n"), places) == row
 }
 
@@ -44,7 +45,7 @@ test "blanks, comments and line ends change no row, and every line counts" (
     padding = if layout.is_padded { layout.blank.spelled } else { "" }
     text.add(padding)
     if row is some(present) {
-      line = write([present], Format { places: 2, shown: 2 })
+      line = writing.write([present], Format { places: 2, shown: 2 })
       text.add(line.trim().replace(" ", layout.blank.spelled) + padding)
       expected.push(present)
       indexes.push(index)
