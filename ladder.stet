@@ -18,6 +18,9 @@ import ./core/exact
 import ./core/grid { Grid }
 import ./core/run { Edge }
 import ./core/snapping { Target }
+import ./core/tables/building
+import ./core/tables/causes
+import ./core/tables/describing
 import ./core/tables/precision
 import ./core/tables/reading
 import ./core/tables/rows
@@ -67,7 +70,7 @@ pub type BuildError =
 pub data TableError { line: Int, cause: TableCause }
 
 // README.md lists the cases.
-pub type TableCause = rows.Cause
+pub type TableCause = causes.Cause
 
 // Why a table couldn't be written with some number of places. :too_few has the fewest that would
 // do.
@@ -387,16 +390,16 @@ pub fn Ladder.from_table(text: Str) -> Ladder<D> fails TableError {
 
   claim if fails error and reading.read(text, D.places) returns sheet {
     (error.cause is :no_rungs and sheet.rows.is_empty()) or any at, index in sheet.lines {
-      error.line == index + 1 and rows.is_fault(sheet.rows, at, error.cause)
+      error.line == index + 1 and building.is_fault(sheet.rows, at, error.cause)
     }
   }
 
   sheet = reading.read(text, D.places) catch fault {
-    fail TableError { line: fault.at + 1, cause: fault.cause }
+    fail TableError { line: fault.line_index + 1, cause: fault.cause }
   }
 
-  built = rows.to_grid(sheet.rows) catch fault {
-    index = sheet.lines.get(fault.at) else panic("a fault is in one of the rows")
+  built = building.to_grid(sheet.rows) catch fault {
+    index = sheet.lines.get(fault.row_index) else panic("a fault is in one of the rows")
     fail TableError { line: index + 1, cause: fault.cause }
   }
 
@@ -405,7 +408,7 @@ pub fn Ladder.from_table(text: Str) -> Ladder<D> fails TableError {
 
 // Writes text from which from_table gets the same rungs, in proportion to the ladder's memory.
 pub fn Ladder.to_table(self) -> Text {
-  writing.write(rows.of_grid(@grid.value), Format { places: D.places, shown: D.places })
+  writing.write(describing.to_rows(@grid.value), Format { places: D.places, shown: D.places })
 }
 
 // Writes the same rows as to_table, with 0 to 18 decimal places in each number. Nothing is rounded.
@@ -413,12 +416,12 @@ pub fn Ladder.to_table_with_places(self, places: Int) -> Text fails PlacesError 
   claim (fails :out_of_range) == not 0 <= places <= 18
   claim if 0 <= places <= 18 {
     format = Format { places: D.places, shown: places }
-    succeeds == format.suits_all(rows.of_grid(@grid.value))
-      and (fails or result == spelling.text_of(rows.of_grid(@grid.value), format))
+    succeeds == format.suits_all(describing.to_rows(@grid.value))
+      and (fails or result == spelling.text_of(describing.to_rows(@grid.value), format))
   }
 
   shown = decimal.Places.of(places) else fail :out_of_range
-  written = rows.of_grid(@grid.value)
+  written = describing.to_rows(@grid.value)
 
   // A table whose numbers were rounded would describe other rungs, without saying so.
   needed = precision.places_needed(written, D.places)

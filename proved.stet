@@ -8,8 +8,8 @@ part proofs/types
 
 import ./core/grid { Grid }
 import ./core/snapping { Target }
+import ./core/tables/describing
 import ./core/tables/precision
-import ./core/tables/rows
 import ./core/tables/spelling { Format }
 import ./ladder { Band, Direction, Exact, Ladder, Rung, Rungs, SnapError, Snapped }
 
@@ -257,7 +257,7 @@ pub proof fn combining_needs_no_more_places<D: Decimal>(
     precision.places_go_by_rungs(second.as_grid(), format)
     prove every combined: Grid {
       if combined.is_trim() and precision.keeps_rungs(format, combined) {
-        format.suits_all(rows.of_grid(combined))
+        format.suits_all(describing.to_rows(combined))
       }
     } by {
       // A merge or an intersection is trim, and has only rungs of the two.

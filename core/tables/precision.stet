@@ -2,6 +2,7 @@
 
 import decimal { Places }
 import ../grid { Grid }
+import ./describing { is_measured_on }
 import ./rows { Row }
 import ./spelling { Format }
 
@@ -84,12 +85,12 @@ pub spec fn keeps_rungs(format: Format, rungs: Grid) -> Bool {
 
 // A grid's table needs at least the places that its rungs do, and a trim grid's needs no more.
 pub proof fn places_go_by_rungs(rungs: Grid, format: Format) {
-  spec written = rows.of_grid(rungs)
+  spec written = describing.to_rows(rungs)
   claim if format.suits_all(written) { keeps_rungs(format, rungs) }
   claim if rungs.is_trim() and keeps_rungs(format, rungs) { format.suits_all(written) }
 
   prove every row in written {
-    if row.is_measured_on(rungs) and keeps_rungs(format, rungs) { format.suits(row) }
+    if is_measured_on(row, rungs) and keeps_rungs(format, rungs) { format.suits(row) }
   } by {
     measures_are_kept(row, rungs, format)
   }
@@ -106,7 +107,7 @@ pub proof fn places_go_by_rungs(rungs: Grid, format: Format) {
 }
 
 proof fn measures_are_kept(row: Row, rungs: Grid, format: Format) {
-  claim if row.is_measured_on(rungs) and keeps_rungs(format, rungs) { format.suits(row) }
+  claim if is_measured_on(row, rungs) and keeps_rungs(format, rungs) { format.suits(row) }
 }
 
 proof fn a_row_keeps_its_rungs(row: Row, next: Int?, format: Format) {

@@ -1,14 +1,16 @@
-// Reads a table's text into rows. Whether those rows make a ladder is left for later.
+// Reads a table's text into rows. Whether those make a ladder is left to building.stet.
 
 import decimal { Places }
-import ./rows { Cause, Fault, Numbers, Row, Span }
+import ./causes { Cause }
+import ./rows { Numbers, Row, Span }
 import ./spelling { Format, labeled, line_of, numeral, numerals, text_of, words_of }
 
 // `lines` has the index of each row's line.
 pub data Sheet { rows: List<Row>, lines: List<Size> } where rows.size == lines.size
 
-// A fault's position is the index of its line.
-pub fn read(text: Str, places: Places) -> Sheet fails Fault {
+pub data LineFault { line_index: Size, cause: Cause }
+
+pub fn read(text: Str, places: Places) -> Sheet fails LineFault {
   claim every written: List<Row>, format: Format {
     if format.is_within(places) and format.suits_all(written) and text == text_of(written, format) {
       succeeds and result.rows == written
@@ -26,7 +28,7 @@ pub fn read(text: Str, places: Places) -> Sheet fails Fault {
 
   // If lines end in CR alone, a comment would swallow all the rows after it.
   if find_lone_cr(text) is some(at) {
-    fail Fault { at: text.bytes[..at].count(byte => byte == '\n'), cause: :lone_cr }
+    fail LineFault { line_index: text.bytes[..at].count(byte => byte == '\n'), cause: :lone_cr }
   }
 
   var found = List<Row>(), lines = List<Size>()
@@ -39,7 +41,7 @@ pub fn read(text: Str, places: Places) -> Sheet fails Fault {
       }
     }
 
-    row = read_row(content, places) catch cause { fail Fault { at, cause } }
+    row = read_row(content, places) catch cause { fail LineFault { line_index: at, cause } }
     found.push(row else continue)
     lines.push(at)
   }
