@@ -11,11 +11,12 @@ pub module
 must only panic explicitly
 
 import decimal
-import ./core/combine
 import ./core/compare
 import ./core/decades
 import ./core/exact
 import ./core/grid { Grid }
+import ./core/intersecting
+import ./core/merging
 import ./core/run { Edge }
 import ./core/snapping { Target }
 import ./core/tables/building
@@ -351,7 +352,7 @@ pub fn Ladder.merge(self, other: Ladder<D>) -> Ladder<D> {
     result.is_rung(units) == (@is_rung(units) or other.is_rung(units))
   }
 
-  Ladder<D>.of_grid(combine.combine(@grid.value, other.grid.value, :either))
+  Ladder<D>.of_grid(merging.merge(@grid.value, other.grid.value))
     else panic("a merge keeps every rung, and each ladder has one")
 }
 
@@ -363,7 +364,7 @@ pub fn Ladder.intersect(self, other: Ladder<D>) -> Ladder<D>? {
     (result is some(common) and common.is_rung(units)) == (@is_rung(units) and other.is_rung(units))
   }
 
-  Ladder<D>.of_grid(combine.combine(@grid.value, other.grid.value, :both))
+  Ladder<D>.of_grid(intersecting.intersect(@grid.value, other.grid.value))
 }
 
 // Tables

@@ -1,6 +1,6 @@
 // Finds the lowest value that's on just one of two grids.
 //
-// It works up through them a stretch at a time, as combine.stet does. If two grids that repeat
+// It works up through them a stretch at a time, as merging.stet does. If two grids that repeat
 // agree for the sum of their periods, they agree for as long as both repeat (the theorem of Fine
 // and Wilf). So it never has to go round their common cycle, which can be far longer.
 

@@ -56,7 +56,7 @@ pub fn find(left: Grid, right: Grid) -> List<Cover> {
   while start <= Int.max_value() {
     decreases grid.past_highest - start
 
-    whole = stretches.of_both(left, right, start)
+    whole = stretches.of_both(left, right, start).common
     cover_stretch(edit covers, left, right, whole)
     start = whole.end
   }

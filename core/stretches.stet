@@ -50,24 +50,29 @@ pub fn rest_of_run(rungs: Grid, start: Edge) -> Stretch {
   Stretch { start, end: next.end, period: min(next.period, next.end - start) }
 }
 
-// The stretch from a value to wherever a run of either grid next starts or ends.
-pub fn of_both(left: Grid, right: Grid, start: Edge) -> Stretch {
+// A stretch of each of two grids, from the same start, and the part that they have in common.
+pub data Overlap { left: Stretch, right: Stretch, common: Stretch }
+
+// The common stretch goes from a value to wherever a run of either grid next starts or ends.
+pub fn of_both(left: Grid, right: Grid, start: Edge) -> Overlap {
   require start <= Int.max_value()
-  claim result.start == start
-  claim result.suits(left) and result.suits(right)
+  claim result.common.start == start
+  claim result.common.suits(left) and result.common.suits(right)
+  claim result.left.suits(left) and is_part_of(result.common, result.left)
+  claim result.right.suits(right) and is_part_of(result.common, result.right)
 
   (first, second) = (rest_of_run(left, start), rest_of_run(right, start))
-  whole = overlap(first, second)
+  common = common_part(first, second)
 
   // A grid that repeats with one period repeats with any multiple of it.
-  proof still_repeats(left, first, whole)
-  proof still_repeats(right, second, whole)  // The same goes for the other grid.
+  proof still_repeats(left, first, common)
+  proof still_repeats(right, second, common)  // The same goes for the other grid.
 
-  whole
+  Overlap { left: first, right: second, common }
 }
 
 // The part that two stretches have in common, with a period that suits both.
-pub fn overlap(first: Stretch, second: Stretch) -> Stretch {
+fn common_part(first: Stretch, second: Stretch) -> Stretch {
   require first.start == second.start
   claim result.start == first.start
   claim is_part_of(result, first) and is_part_of(result, second)
@@ -100,7 +105,7 @@ pub spec fn is_part_of(part: Stretch, whole: Stretch) -> Bool {
     and (part.period == part.end - part.start or part.period % whole.period == 0)
 }
 
-pub proof fn still_repeats(rungs: Grid, whole: Stretch, part: Stretch) {
+proof fn still_repeats(rungs: Grid, whole: Stretch, part: Stretch) {
   require whole.suits(rungs), is_part_of(part, whole)
   claim part.suits(rungs)
 
