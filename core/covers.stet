@@ -36,17 +36,26 @@ pub spec fn are_right(covers: [Cover], left: Grid, right: Grid) -> Bool {
   every cover in covers { cover.is_right(left, right) }
 }
 
-// A grid to keep through a stretch, and the rungs that the other adds to it there.
-data Base { side: Side, added: Grid?, cost: i128 }
+// One way to merge a stretch: keep a side's grid, and split it at each rung that the other adds.
+data Plan { kept: Side, added: Added, cost: i128 }
 
-spec fn Base.is_right(self, left: Grid, right: Grid, whole: Stretch) -> Bool {
+spec fn Plan.is_right(self, left: Grid, right: Grid, whole: Stretch) -> Bool {
   every value: Int {
-    (@added is some(added) and added.is_rung(value))
+    @added.has(value)
       == (whole.start <= value < whole.end
         and (left.is_rung(value) or right.is_rung(value))
-        and not @side.of(left, right).is_rung(value))
+        and not @kept.of(left, right).is_rung(value))
   }
 }
+
+// The rungs that one grid adds to another in a stretch. If there are none, no grid is made for
+// them, since even an empty one takes an allocation.
+data Added { rungs: Grid? }
+
+spec fn Added.has(self, value: Int) -> Bool { @rungs is some(rungs) and rungs.is_rung(value) }
+
+// What it costs to keep a grid through a stretch.
+data Costs { unsplit: i128, per_split: i128 }
 
 // They go from low to high, and leave out the stretches that are cheaper to list.
 pub fn find(left: Grid, right: Grid) -> List<Cover> {
@@ -64,23 +73,23 @@ pub fn find(left: Grid, right: Grid) -> List<Cover> {
   covers
 }
 
-// Each added rung is a cover of its own, and the base covers the rest.
+// Each added rung is a cover of its own, and the kept grid covers the rest.
 fn cover_stretch(edit covers: List<Cover>, left: Grid, right: Grid, whole: Stretch) {
   proved require are_right(covers, left, right) and whole.suits(left) and whole.suits(right)
   claim are_right(covers, left, right)
 
-  base = cheapest_base(left, right, whole, covers.last()?.side) else return
+  plan = cheapest_plan(left, right, whole, covers.last()?.side) else return
   var from = whole.start
-  while base.added is some(added) and added.next_from(from) is some(rung) {
+  while plan.added.rungs is some(added) and added.next_from(from) is some(rung) {
     decreases grid.past_highest - from
     invariant whole.start <= from and are_right(covers, left, right)
 
-    add(edit covers, Cover { side: base.side, start: from, end: rung })
+    add(edit covers, Cover { side: plan.kept, start: from, end: rung })
     from = i128(rung) + 1
-    add(edit covers, Cover { side: base.side.other(), start: rung, end: from })
+    add(edit covers, Cover { side: plan.kept.other(), start: rung, end: from })
   }
 
-  add(edit covers, Cover { side: base.side, start: from, end: whole.end })
+  add(edit covers, Cover { side: plan.kept, start: from, end: whole.end })
 }
 
 // Covers that meet are joined, so a band isn't cut where a run of the other grid starts or ends.
@@ -97,53 +106,69 @@ fn add(edit covers: List<Cover>, cover: Cover) {
 // Returns none if it's cheaper to list the stretch's cycle. The denser grid usually wins, and
 // trying it first limits the search for what's added to the sparser. If they're alike, the side
 // that was kept just before carries on.
-fn cheapest_base(left: Grid, right: Grid, whole: Stretch, previous: Side?) -> Base? {
+fn cheapest_plan(left: Grid, right: Grid, whole: Stretch, previous: Side?) -> Plan? {
   proved require whole.suits(left) and whole.suits(right)
-  claim if result is some(base) { base.is_right(left, right, whole) }
+  claim if result is some(plan) { plan.is_right(left, right, whole) }
 
   (on_left, on_right) = (whole.cycle_size(left), whole.cycle_size(right))
   prefers_left = if on_left == on_right { previous == :left } else { on_left > on_right }
   denser: Side = if prefers_left { :left } else { :right }
   listing = run_overhead + max(on_left, on_right)
-  first = base_within(left, right, denser, whole, listing)
-  budget = if first is some(base) { base.cost - 1 } else { listing }
+  first = plan_within(left, right, denser, whole, listing)
+  budget = if first is some(plan) { plan.cost - 1 } else { listing }
 
   // The sparser would have to be split at least this often.
   if (on_left - on_right).abs() > budget / split_overhead { return first }
-  base_within(left, right, denser.other(), whole, budget) else first
+  plan_within(left, right, denser.other(), whole, budget) else first
 }
 
 // Returns none if keeping that side would cost more than the budget.
-fn base_within(left: Grid, right: Grid, side: Side, whole: Stretch, budget: i128) -> Base? {
+fn plan_within(left: Grid, right: Grid, side: Side, whole: Stretch, budget: i128) -> Plan? {
   proved require whole.suits(left) and whole.suits(right)
-  claim if result is some(base) { base.is_right(left, right, whole) }
+  claim if result is some(plan) { plan.is_right(left, right, whole) }
 
-  kept = side.of(left, right)
-  own = stretches.rest_of_run(kept, whole.start)
-  cycle_size = kept.count_between(whole.start, whole.start + min(own.period, whole.period))
-
-  // A run that goes on past the stretch is needed anyway.
-  unsplit = cycle_size + if own.end > whole.end { 0 } else { run_overhead }
+  (kept, other) = (side.of(left, right), side.other().of(left, right))
+  Costs { unsplit, per_split } = costs_of_keeping(kept, whole)
   if unsplit > budget { return none }
 
-  // A split makes two more runs, one of which lists the cycle again.
-  split = split_overhead + cycle_size
-  most_splits = (budget - unsplit) / split
-  whole_laps = (whole.end - whole.start) / whole.period
-  cycle = try added_rungs(kept, side.other().of(left, right), whole, most_splits / whole_laps)
-  if cycle.is_empty() { return Base { side, added: none, cost: unsplit } }
-
-  var added = Grid.empty()
-  added.push(Run.new(whole.start, whole.end, whole.period, cycle))
-  splits = added.size()
-  if splits > most_splits { return none }
-
-  Base { side, added, cost: unsplit + splits * split }
+  added = try added_in_stretch(kept, other, whole, (budget - unsplit) / per_split)
+  splits = added.rungs?.size() else 0
+  Plan { kept: side, added, cost: unsplit + splits * per_split }
 }
 
-// The other grid's rungs in the stretch's first period that the kept one lacks, or none if there
-// are more than the limit.
-fn added_rungs(kept: Grid, other: Grid, whole: Stretch, limit: i128) -> List<Int>? {
+fn costs_of_keeping(kept: Grid, whole: Stretch) -> Costs {
+  own = stretches.rest_of_run(kept, whole.start)
+  cycle_size = kept.count_between(whole.start, whole.start + min(own.period, whole.period))
+  Costs {
+    // A run that goes on past the stretch is needed anyway.
+    unsplit: cycle_size + if own.end > whole.end { 0 } else { run_overhead },
+    // A split makes two more runs, one of which lists the cycle again.
+    per_split: split_overhead + cycle_size,
+  }
+}
+
+// The other grid's rungs in the stretch that the kept one lacks, or none if there are more than the
+// limit.
+fn added_in_stretch(kept: Grid, other: Grid, whole: Stretch, limit: i128) -> Added? {
+  proved require whole.suits(kept) and whole.suits(other)
+  claim if result is some(added) {
+    every value: Int {
+      added.has(value)
+        == (whole.start <= value < whole.end and other.is_rung(value) and not kept.is_rung(value))
+    }
+  }
+
+  whole_laps = (whole.end - whole.start) / whole.period
+  cycle = try added_in_first_period(kept, other, whole, limit / whole_laps)
+  if cycle.is_empty() { return Added { rungs: none } }
+
+  var rungs = Grid.empty()
+  rungs.push(Run.new(whole.start, whole.end, whole.period, cycle))
+  if rungs.size() > limit { none } else { Added { rungs } }
+}
+
+// Lists those that are in the stretch's first period, or none if there are more than the limit.
+fn added_in_first_period(kept: Grid, other: Grid, whole: Stretch, limit: i128) -> List<Int>? {
   claim if result is some(added) {
     run.is_rising(added) and every value: Int {
       added.has(value)
