@@ -155,20 +155,13 @@ pub fn Ladder.from_decades(pattern: [D], from: D, to: D? = none) -> Ladder<D> fa
     }
   }
 
-  if from.units <= 0 { fail :start_not_positive }
-
-  var rungs = List<Int>()
-  for at, number in pattern {
-    invariant every units: Int {
-      rungs.has(units) == (is_within(units, from, to) and is_repeat(units, pattern[..at]))
+  numbers = pattern.map(number => number.units)
+  rungs = decades.expand(numbers, from.units, to?.units else Int.max_value()) catch fault {
+    match fault {
+      :start_not_positive => fail :start_not_positive
+      :not_positive(at) => fail :pattern_not_positive(at)
+      :needs_more_places(at) => fail :too_many_places(at)
     }
-
-    if number.units <= 0 { fail :pattern_not_positive(at) }
-
-    // Rounding such a rung, or leaving it out, would make a different ladder without saying so.
-    repeats = decades.repeats(number.units, from.units, to?.units else Int.max_value())
-      else fail :too_many_places(at)
-    rungs.extend(repeats)
   }
 
   Ladder<D>.of_grid(Grid.of(rungs)) else fail :no_rungs

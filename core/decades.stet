@@ -1,4 +1,7 @@
-// Repeats a number at each power of ten, as 4.7 gives 0.47, 47 and 470.
+// Repeats a pattern's numbers at each power of ten, as 4.7 gives 0.47, 47 and 470.
+
+// Why a pattern was refused. Each number is a position in the pattern.
+pub type Fault = start_not_positive | not_positive(Int) | needs_more_places(Int)
 
 // Two numbers differ by a power of ten just when this is the same for both.
 pub spec fn significant(number: Int) -> Int {
@@ -6,6 +9,11 @@ pub spec fn significant(number: Int) -> Int {
   claim if number > 0 { 0 < result <= number and result % 10 != 0 }
 
   if number > 0 and number % 10 == 0 { significant(number / 10) } else { number }
+}
+
+// Whether a value differs from one of the pattern's numbers by a power of ten.
+pub spec fn is_repeat(pattern: [Int], value: Int) -> Bool {
+  any number in pattern { significant(number) == significant(value) }
 }
 
 // Whether digits / 10, digits / 100 or a smaller one is in low..=high. The bounds are scaled up
@@ -18,39 +26,80 @@ pub spec fn is_shifted_between(digits: Int, shift: Int, low: Int, high: Int) -> 
   low * Int(10).power(shift) <= digits <= high * Int(10).power(shift)
 }
 
-// Returns the number's repeats in low..=high, or none if one of them isn't a whole number.
-pub fn repeats(number: Int, low: Int, high: Int) -> List<Int>? {
-  require number > 0, low > 0
+// Lists the pattern's repeats in low..=high. They aren't in order, and may be listed twice.
+pub fn expand(pattern: [Int], low: Int, high: Int) -> List<Int> fails Fault {
   claim terminates
-  claim (result is none) == has_fraction(significant(number), low, high)
-  claim if result is some(found) {
-    every value: Int {
-      found.has(value) == (low <= value <= high and significant(value) == significant(number))
+  claim if fails fault {
+    match fault {
+      :start_not_positive => low <= 0
+      :not_positive(at) => pattern.get(at) is some(number) and number <= 0
+      :needs_more_places(at) =>
+        pattern.get(at) is some(number) and has_fraction(significant(number), low, high)
     }
   }
 
-  digits = without_trailing_zeros(number)
-  if has_fraction_between(digits, low, high) { return none }
+  claim succeeds
+    == (low > 0 and every number in pattern {
+      number > 0 and not has_fraction(significant(number), low, high)
+    })
 
-  var found = List<Int>(), repeat: i128 = digits
+  claim if succeeds {
+    every value: Int {
+      result.has(value) == (low <= value <= high and is_repeat(pattern, value))
+    }
+  }
+
+  if low <= 0 { fail :start_not_positive }
+
+  var rungs = List<Int>()
+  for at, number in pattern {
+    invariant every earlier in pattern[..at] {
+      earlier > 0 and not has_fraction(significant(earlier), low, high)
+    }
+
+    invariant every value: Int {
+      rungs.has(value) == (low <= value <= high and is_repeat(pattern[..at], value))
+    }
+
+    if number <= 0 { fail :not_positive(at) }
+
+    // Rounding such a rung, or leaving it out, would make a different ladder without saying so.
+    digits = without_trailing_zeros(number)
+    if has_fraction_between(digits, low, high) { fail :needs_more_places(at) }
+    add_repeats(edit rungs, digits, low, high)
+  }
+
+  rungs
+}
+
+// Adds the repeats in low..=high of a number that has no trailing zeros.
+fn add_repeats(edit rungs: List<Int>, digits: Int, low: Int, high: Int) {
+  require digits > 0, digits % 10 != 0, low > 0
+  claim terminates
+  claim every value: Int {
+    rungs.has(value)
+      == ((old rungs).has(value) or (low <= value <= high and significant(value) == digits))
+  }
+
+  var repeat: i128 = digits
   while repeat <= high {
     decreases high - repeat
     invariant repeat > 0 and significant(repeat) == digits
 
-    // Every repeat below this one has been found, and nothing else.
+    // Every repeat below this one has been added, and nothing else.
     invariant every value: Int {
-      found.has(value) == (low <= value <= high and value < repeat and significant(value) == digits)
+      rungs.has(value)
+        == ((old rungs).has(value)
+          or (low <= value <= high and value < repeat and significant(value) == digits))
     }
 
     prove every value: Int {
       if repeat < value < repeat * 10 { significant(value) != digits }
     }
 
-    if repeat >= low { found.push(Int(repeat)) }
+    if repeat >= low { rungs.push(Int(repeat)) }
     repeat *= 10
   }
-
-  found
 }
 
 fn without_trailing_zeros(number: Int) -> Int {

@@ -5,7 +5,7 @@ import ../grid { Grid }
 import ../run { Edge, Run }
 import ./causes { Cause }
 import ./rows {
-  Numbers, Row, Span, are_positive, describes, ends_on_a_rung, is_reached, is_repeat, is_sound,
+  Numbers, Row, Span, are_positive, describes, ends_on_a_rung, is_reached, is_sound,
   needs_more_places, next_start,
 }
 
@@ -144,26 +144,18 @@ fn pattern_rungs(span: Span, pattern: Numbers, next: Int?) -> Numbers fails Caus
   claim if fails cause { has_fault(:pattern(span, pattern), next, cause) }
   claim if succeeds {
     every value: Int {
-      result.has(value) == (span.covers(next, value) and is_repeat(pattern, value))
+      result.has(value) == (span.covers(next, value) and decades.is_repeat(pattern, value))
     }
   }
 
-  if span.from <= 0 { fail :start_not_positive }
-
   // This includes the next row's start, so as to catch a repeat that's less than a unit below it.
   high = span.to else next else Int.max_value()
-  var rungs = List<Int>()
-  for at, number in pattern {
-    invariant every earlier in pattern[..at] {
-      earlier > 0 and not needs_more_places(earlier, span, next)
+  var rungs = decades.expand(pattern, span.from, high) catch fault {
+    match fault {
+      :start_not_positive => fail :start_not_positive
+      :not_positive(_) => fail :pattern_not_positive
+      :needs_more_places(_) => fail :pattern_needs_more_places
     }
-
-    invariant every value: Int {
-      rungs.has(value) == (span.from <= value <= high and is_repeat(pattern[..at], value))
-    }
-
-    if number <= 0 { fail :pattern_not_positive }
-    rungs.extend(decades.repeats(number, span.from, high) else fail :pattern_needs_more_places)
   }
 
   rungs.retain(rung => rung < span_end(span, next))

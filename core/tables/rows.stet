@@ -40,7 +40,7 @@ pub spec fn next_start(rows: [Row], at: Int) -> Int? {
 pub spec fn Row.has(self, next: Int?, value: Int) -> Bool {
   match self {
     :band(span, steps) => span.covers(next, value) and is_reached(steps, value - span.from)
-    :pattern(span, pattern) => span.covers(next, value) and is_repeat(pattern, value)
+    :pattern(span, pattern) => span.covers(next, value) and decades.is_repeat(pattern, value)
     :list(values) => values.has(value)
   }
 }
@@ -58,10 +58,6 @@ pub spec fn Span.can_precede(self, next: Int?) -> Bool {
 // Whether a distance is some whole laps of the steps, and then the first few of them.
 pub spec fn is_reached(steps: [Int], distance: Int) -> Bool {
   steps.sum() > 0 and any taken in 0..steps.size { distance % steps.sum() == steps[..taken].sum() }
-}
-
-pub spec fn is_repeat(pattern: [Int], value: Int) -> Bool {
-  any number in pattern { decades.significant(number) == decades.significant(value) }
 }
 
 // Whether a row follows the rules, and the next doesn't start too low.
