@@ -21,7 +21,8 @@ fn Side.other(self) -> Side {
   if self is :left { :right } else { :left }
 }
 
-// A range in which one of the grids has all the other's rungs.
+// A range in which one of the grids has all the other's rungs. Unlike a stretch, it has no period,
+// and can go on past the end of a run.
 pub data Cover { side: Side, start: Edge, end: Edge }
 
 pub spec fn Cover.is_right(self, left: Grid, right: Grid) -> Bool {

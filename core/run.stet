@@ -1,8 +1,9 @@
-// A run is a stretch of a ladder over which one cycle of rungs repeats. A band is a run with one
-// rung in its cycle, and a list is a run whose cycle comes only once. Merging two bands gives
-// something in between, which is why a merged ladder doesn't have to store each of its rungs.
+// A run is how a grid stores its rungs: one cycle of them, and the range over which that repeats. A
+// band is a run with one rung in its cycle, and a list is a run whose cycle comes only once.
+// Merging two bands gives something in between, which is why a merged ladder doesn't have to store
+// each of its rungs.
 //
-// Everything in this folder counts in a Decimal's smallest units, such as cents.
+// This folder's README.md says how a run differs from a stretch, a piece and a cover.
 
 // One end of a half-open range of Ints, so it can be just past the largest.
 pub type Edge = i128 where -(1 << 63) <= it <= 1 << 63

@@ -4,6 +4,7 @@ import ./grid { Grid }
 import ./run { Count, Edge, Period }
 import ./series { Series }
 
+// Unlike a run, a stretch lists no rungs, so it can describe two grids at once, or a gap.
 pub data Stretch { start: Edge, end: Edge, period: Period } where start + period <= end
 
 // The value at the same place in the stretch's first period.
