@@ -2,7 +2,8 @@
 // ladder's type, and F is that of a factor or of a number that's given to snap_decimal.
 //
 // A generic rule is only proved for the types that it's used with, so add each new one to
-// proofs/types.stet.
+// proofs/types.stet. A rule about just one call, such as building or merging, is a claim on that
+// call in ladder.stet.
 
 part proofs/types
 
@@ -12,6 +13,8 @@ import ./core/tables/describing
 import ./core/tables/precision
 import ./core/tables/spelling { Format }
 import ./ladder { Band, Direction, Exact, Ladder, Rung, Rungs, SnapError, Snapped }
+
+// Rungs, and the ladder that they're on
 
 pub proof fn every_rung_is_between_the_ends<D: Decimal>(steps: Ladder<D>, value: D) {
   require steps.has(value)
@@ -50,6 +53,8 @@ pub proof fn a_value_stays_on_its_ladder<D: Decimal, F: Decimal>(
   claim if start.times(number, way) returns snapped { is_on(snapped.rung, steps) }
 }
 
+// Stepping and distances
+
 pub proof fn stepping_back_returns_to_the_start<D: Decimal>(start: Rung<D>, rungs: i128) {
   claim if start.up(rungs) is some(moved) { moved.down(rungs)?.value == start.value }
   claim if start.down(rungs) is some(moved) { moved.up(rungs)?.value == start.value }
@@ -85,6 +90,8 @@ pub proof fn only_the_distance_leads_there<D: Decimal>(
 
   grid.ranks_follow_values(start.ladder.as_grid())
 }
+
+// Snapping a number
 
 // Whether a snap may leave this remainder.
 spec fn allows(way: Direction, remainder: Int) -> Bool {
@@ -149,6 +156,8 @@ pub proof fn snapping_keeps_order<D: Decimal>(steps: Ladder<D>, low: D, high: D,
   snapping.best_keeps_order(steps.as_grid(), lower, higher, way)
 }
 
+// Snapping a sum or a difference
+
 pub proof fn a_sum_is_snapped<D: Decimal>(start: Rung<D>, amount: D, way: Direction, other: D) {
   require start.ladder.has(other)
 
@@ -211,72 +220,9 @@ pub proof fn a_limit_is_never_crossed<D: Decimal>(start: Rung<D>, amount: D) {
   claim if start.minus(amount, :ceiling) returns snapped { snapped.rung.value >= difference }
 }
 
-pub proof fn a_table_reads_back<D: Decimal>(steps: Ladder<D>, value: D) {
-  claim Ladder<D>.from_table(steps.to_table()).has(value) == steps.has(value)
-}
-
-// Someone who's handed a table with fewer places never gets other rungs from it.
-pub proof fn a_shorter_table_reads_back<D: Decimal>(steps: Ladder<D>, places: Int, value: D) {
-  require places <= D.places
-  claim if steps.to_table_with_places(places) returns text {
-    Ladder<D>.from_table(text).has(value) == steps.has(value)
-  }
-}
-
-pub proof fn its_own_places_change_nothing<D: Decimal>(steps: Ladder<D>) {
-  claim steps.to_table_with_places(D.places) == steps.to_table()
-}
-
-pub proof fn a_refusal_names_the_fewest_places<D: Decimal>(
-  steps: Ladder<D>,
-  asked: Int,
-  other: Int,
-) {
-  require 0 <= asked <= 18, 0 <= other <= 18
-  claim if steps.to_table_with_places(asked) fails :too_few(needed) {
-    needed <= D.places and (steps.to_table_with_places(other) succeeds) == (other >= needed)
-  }
-}
-
-// Someone who can write two tables with some places can write their combinations with those too.
-pub proof fn combining_needs_no_more_places<D: Decimal>(
-  first: Ladder<D>,
-  second: Ladder<D>,
-  places: Int,
-) {
-  spec suits_both =
-    first.to_table_with_places(places) succeeds and second.to_table_with_places(places) succeeds
-  claim if suits_both { first.merge(second).to_table_with_places(places) succeeds }
-  claim if suits_both and first.intersect(second) is some(common) {
-    common.to_table_with_places(places) succeeds
-  }
-
-  if 0 <= places <= 18 {
-    format = Format { places: D.places, shown: places }
-    precision.places_go_by_rungs(first.as_grid(), format)
-    precision.places_go_by_rungs(second.as_grid(), format)
-    prove every combined: Grid {
-      if combined.is_trim() and precision.keeps_rungs(format, combined) {
-        format.suits_all(describing.to_rows(combined))
-      }
-    } by {
-      // A merge or an intersection is trim, and has only rungs of the two.
-      precision.places_go_by_rungs(combined, format)
-    }
-  }
-}
-
-// Someone who's told that a new table changes nothing, or nothing below some value, is never left
-// with a value there that only one of the tables allows.
-pub proof fn no_change_goes_unseen<D: Decimal>(before: Ladder<D>, after: Ladder<D>, value: D) {
-  claim if before.has(value) != after.has(value) {
-    before.first_difference(after) is some(found) and found <= value
-  }
-
-  claim before.first_difference(after) == after.first_difference(before)
-}
-
-// The rest count in units that have the places of both D and F, as a product does.
+// Snapping a product, or a number of another type
+//
+// These count in units that have the places of both D and F, as a product does.
 
 spec fn one<D: Decimal>() -> Int { Int(10).power(D.places) }
 
@@ -393,6 +339,80 @@ pub proof fn another_type_keeps_order<D: Decimal, F: Decimal>(
   snapping.best_keeps_order(steps.as_grid(), lower, higher, way)
 }
 
+// Writing a table and reading it back
+
+// Someone who's handed a table never gets other rungs from it, even if it has fewer places than
+// their type. With the next rule, this covers to_table too.
+pub proof fn a_table_reads_back_with_its_own_places_or_fewer<D: Decimal>(
+  steps: Ladder<D>,
+  places: Int,
+  value: D,
+) {
+  require places <= D.places
+  claim if steps.to_table_with_places(places) returns text {
+    Ladder<D>.from_table(text).has(value) == steps.has(value)
+  }
+}
+
+pub proof fn its_own_places_change_nothing<D: Decimal>(steps: Ladder<D>) {
+  claim steps.to_table_with_places(D.places) == steps.to_table()
+}
+
+// The places that a table needs
+
+pub proof fn a_refusal_names_the_fewest_places<D: Decimal>(
+  steps: Ladder<D>,
+  asked: Int,
+  other: Int,
+) {
+  require 0 <= asked <= 18, 0 <= other <= 18
+  claim if steps.to_table_with_places(asked) fails :too_few(needed) {
+    needed <= D.places and (steps.to_table_with_places(other) succeeds) == (other >= needed)
+  }
+}
+
+// Someone who can write two tables with some places can write their combinations with those too.
+pub proof fn combining_needs_no_more_places<D: Decimal>(
+  first: Ladder<D>,
+  second: Ladder<D>,
+  places: Int,
+) {
+  spec suits_both =
+    first.to_table_with_places(places) succeeds and second.to_table_with_places(places) succeeds
+  claim if suits_both { first.merge(second).to_table_with_places(places) succeeds }
+  claim if suits_both and first.intersect(second) is some(common) {
+    common.to_table_with_places(places) succeeds
+  }
+
+  if 0 <= places <= 18 {
+    format = Format { places: D.places, shown: places }
+    precision.places_go_by_rungs(first.as_grid(), format)
+    precision.places_go_by_rungs(second.as_grid(), format)
+    prove every combined: Grid {
+      if combined.is_trim() and precision.keeps_rungs(format, combined) {
+        format.suits_all(describing.to_rows(combined))
+      }
+    } by {
+      // A merge or an intersection is trim, and has only rungs of the two.
+      precision.places_go_by_rungs(combined, format)
+    }
+  }
+}
+
+// Comparing two ladders
+
+// Someone who's told that a new table changes nothing, or nothing below some value, is never left
+// with a value there that only one of the tables allows.
+pub proof fn no_change_goes_unseen<D: Decimal>(before: Ladder<D>, after: Ladder<D>, value: D) {
+  claim if before.has(value) != after.has(value) {
+    before.first_difference(after) is some(found) and found <= value
+  }
+
+  claim before.first_difference(after) == after.first_difference(before)
+}
+
+// No call panics or runs forever
+//
 // The rules above say nothing about a call that panics or runs forever, so these rule that out.
 // Between them they make every public call, apart from printing.
 

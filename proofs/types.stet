@@ -42,8 +42,7 @@ fn use_ladder<D: Decimal>(value: D) {
     a_difference_is_snapped(rung, value, :nearest, rung.value)
     a_sum_ends_as_a_snap_does(rung, value, value, :nearest, :overflow)
     a_limit_is_never_crossed(rung, value)
-    a_table_reads_back(steps, value)
-    a_shorter_table_reads_back(steps, 0, value)
+    a_table_reads_back_with_its_own_places_or_fewer(steps, 0, value)
     its_own_places_change_nothing(steps)
     a_refusal_names_the_fewest_places(steps, 0, 0)
     combining_needs_no_more_places(steps, steps, 0)
