@@ -4,7 +4,7 @@
 // what that costs goes by the rungs that are added, however many the two share.
 
 import ./grid { Grid }
-import ./run { Edge, Run }
+import ./run { Count, Edge, Run }
 import ./stretches { Stretch }
 
 // A run takes about as much memory as this many listed rungs. Costs are all counted in those.
@@ -52,6 +52,8 @@ spec fn Plan.is_right(self, left: Grid, right: Grid, whole: Stretch) -> Bool {
 // The rungs that one grid adds to another in a stretch. If there are none, no grid is made for
 // them, since even an empty one takes an allocation.
 data Added { rungs: Grid? }
+
+fn Added.size(self) -> Count { @rungs?.size() else 0 }
 
 spec fn Added.has(self, value: Int) -> Bool { @rungs is some(rungs) and rungs.is_rung(value) }
 
@@ -133,8 +135,7 @@ fn plan_within(left: Grid, right: Grid, side: Side, whole: Stretch, budget: i128
   if unsplit > budget { return none }
 
   added = try added_in_stretch(kept, other, whole, (budget - unsplit) / per_split)
-  splits = added.rungs?.size() else 0
-  Plan { kept: side, added, cost: unsplit + splits * per_split }
+  Plan { kept: side, added, cost: unsplit + added.size() * per_split }
 }
 
 fn costs_of_keeping(kept: Grid, whole: Stretch) -> Costs {
@@ -151,7 +152,9 @@ fn costs_of_keeping(kept: Grid, whole: Stretch) -> Costs {
 // The other grid's rungs in the stretch that the kept one lacks, or none if there are more than the
 // limit.
 fn added_in_stretch(kept: Grid, other: Grid, whole: Stretch, limit: i128) -> Added? {
+  require limit >= 0
   proved require whole.suits(kept) and whole.suits(other)
+  claim if result is some(added) { added.size() <= limit }
   claim if result is some(added) {
     every value: Int {
       added.has(value)
