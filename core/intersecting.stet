@@ -36,7 +36,10 @@ pub fn intersect(left: Grid, right: Grid) -> Grid {
 
 fn shared_piece(left: Grid, right: Grid, start: Edge) -> Piece {
   require start <= Int.max_value()
-  claim result.stretch.start == start and result.is_well_formed()
+
+  // A caller's `must terminate` needs this, and can only use it as a short claim of its own.
+  claim result.stretch.start == start
+  claim result.is_well_formed()
   claim every value: Int {
     if start <= value < result.stretch.end {
       result.has(value) == (left.is_rung(value) and right.is_rung(value))

@@ -36,7 +36,10 @@ pub fn merge(left: Grid, right: Grid) -> Grid {
 fn merged_piece(left: Grid, right: Grid, covered: [Cover], start: Edge) -> Piece {
   require start <= Int.max_value()
   proved require covers.are_right(covered, left, right)
-  claim result.stretch.start == start and result.is_well_formed()
+
+  // A caller's `must terminate` needs this, and can only use it as a short claim of its own.
+  claim result.stretch.start == start
+  claim result.is_well_formed()
   claim every value: Int {
     if start <= value < result.stretch.end {
       result.has(value) == (left.is_rung(value) or right.is_rung(value))
