@@ -1,9 +1,6 @@
 import ladder { Ladder }
-import ./helpers { Coin, Price, Whole, difference, endless, prices }
+import ./helpers { Coin, Finest, Price, Tenths, Whole, endless, prices, read_back }
 import ./model { Sketch }
-
-type Tenths = Decimal(1)
-type Ether = Decimal(18)
 
 fn ticks() -> Ladder<Coin> { Ladder<Coin>.from_table("from 0.01 by 0.01\nfrom 3 by 0.05") }
 
@@ -84,7 +81,7 @@ fn check_every_count<D: Decimal>(steps: Ladder<D>) {
   for places in needed..=18 {
     chosen = steps.to_table_with_places(places)
     expect chosen == model.with_places(text, places)
-    expect difference(Ladder<D>.from_table(chosen), steps) is none
+    _ = read_back(steps, chosen)
   }
 }
 
@@ -115,5 +112,5 @@ test "so it is for numbers of any size, in other types" (
   check_list_and_band<Tenths>(from, step, others)
   check_list_and_band<Price>(from, step, others)
   check_list_and_band<Coin>(from, step, others)
-  check_list_and_band<Ether>(from, step, others)
+  check_list_and_band<Finest>(from, step, others)
 }

@@ -1,5 +1,5 @@
 import ladder { Band, Ladder }
-import ./helpers { Price, Whole, odds, rung, values }
+import ./helpers { Finest, Price, Whole, odds, rung, values }
 import ./model { Sketch, Step }
 
 fn band(from: Price, to: Price?, step: Price) -> Ladder<Price> {
@@ -32,11 +32,9 @@ test "bands with no end combine too" {
   expect twos.intersect(fives)?.top().value == 92233720368547758
 }
 
-type Ether = Decimal(18)
-
 test "a coarse band adds nothing to a fine one that has all its rungs" {
-  wei = Ladder<Ether>.from_bands([Band { from: 0, to: 9, step: 0.000000000000000001 }])
-  gwei = Ladder<Ether>.from_bands([Band { from: 0, to: 9, step: 0.000000001 }])
+  wei = Ladder<Finest>.from_bands([Band { from: 0, to: 9, step: 0.000000000000000001 }])
+  gwei = Ladder<Finest>.from_bands([Band { from: 0, to: 9, step: 0.000000001 }])
   expect wei.merge(gwei).size() == wei.size() and gwei.merge(wei).size() == wei.size()
 }
 

@@ -1,7 +1,10 @@
 import ladder { Band, Ladder, Rung }
 
-pub type Price = Decimal(2)
 pub type Whole = Decimal(0)
+pub type Tenths = Decimal(1)
+pub type Price = Decimal(2)
+pub type Mills = Decimal(3)
+pub type Rate = Decimal(4)
 pub type Coin = Decimal(8)
 pub type Finest = Decimal(18)
 
@@ -24,11 +27,17 @@ pub fn endless<D: Decimal>(from: D, step: D) -> Ladder<D> {
   Ladder<D>.from_bands([Band { from, step }])
 }
 
-// Checks that the text reads back as the same rungs.
-pub fn written<D: Decimal>(steps: Ladder<D>) -> Text {
-  text = steps.to_table()
+// Reads a table that was written from a ladder, and checks that it has the same rungs.
+pub fn read_back<D: Decimal>(steps: Ladder<D>, text: Str) -> Ladder<D> {
   again = Ladder<D>.from_table(text)
   expect again.size() == steps.size() and difference(again, steps) is none
+  again
+}
+
+// The ladder's table, once it's been checked by reading it back.
+pub fn written<D: Decimal>(steps: Ladder<D>) -> Text {
+  text = steps.to_table()
+  _ = read_back(steps, text)
   text
 }
 

@@ -1,12 +1,8 @@
 // Snaps between Decimal types with different numbers of places, from the fewest to the most.
 
 import ladder { Band, Direction, Exact, Ladder, SnapError, Snapped }
-import ./helpers { Price, Whole, rung }
+import ./helpers { Coin, Finest, Mills, Price, Rate, Tenths, Whole, rung }
 import ./model { Small }
-
-type Rate = Decimal(4)
-type Coin = Decimal(8)
-type Finest = Decimal(18)
 
 fn shown<D: Decimal>(snapped: Snapped<D, Exact>) -> Text { "{snapped.rung} {snapped.remainder}" }
 
@@ -54,9 +50,7 @@ fn compare_with_each_type<D: Decimal>(sample: Sample) {
   compare<D, Finest>(sample)
 }
 
-// The proofs leave these out.
-type Places1 = Decimal(1)
-type Places3 = Decimal(3)
+// The proofs leave these out, along with Tenths and Mills.
 type Places5 = Decimal(5)
 type Places6 = Decimal(6)
 type Places7 = Decimal(7)
@@ -71,8 +65,8 @@ type Places16 = Decimal(16)
 type Places17 = Decimal(17)
 
 test "so does one with any other number of places" (sample: Sample) {
-  compare_on_both_sides<Places1>(sample)
-  compare_on_both_sides<Places3>(sample)
+  compare_on_both_sides<Tenths>(sample)
+  compare_on_both_sides<Mills>(sample)
   compare_on_both_sides<Places5>(sample)
   compare_on_both_sides<Places6>(sample)
   compare_on_both_sides<Places7>(sample)

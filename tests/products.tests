@@ -1,10 +1,6 @@
 import ladder { Band, Direction, Ladder }
-import ./helpers { Price, Whole, odds, rung }
+import ./helpers { Finest, Price, Rate, Tenths, Whole, odds, rung }
 import ./model { Sketch, Small }
-
-type Rate = Decimal(4)
-type Tenths = Decimal(1)
-type Finest = Decimal(18)
 
 test "a product's remainder keeps every place" {
   snapped = rung(odds(), 2.98).times<Rate>(1.0125, :nearest)

@@ -1,8 +1,5 @@
 import ladder { Band, Ladder, TableCause, TableError }
-import ./helpers { Price, Whole, difference, endless, prices, rung, values, written }
-
-type Rate = Decimal(4)
-type Ether = Decimal(18)
+import ./helpers { Finest, Price, Rate, Whole, difference, endless, prices, rung, values, written }
 
 fn options() -> Ladder<Price> {
   Ladder<Price>.from_bands([
@@ -82,8 +79,8 @@ test "a table that's cut short can be accepted, with other rungs" {
 }
 
 test "steps can add up to more than the type holds" {
-  expect values(Ladder<Ether>.from_table("from -9 by 9 8 1 9 9 9")) == [-9, 0, 8, 9]
-  expect values(Ladder<Ether>.from_table("from -9 by 2 9")) == [-9, -7, 2, 4]
+  expect values(Ladder<Finest>.from_table("from -9 by 9 8 1 9 9 9")) == [-9, 0, 8, 9]
+  expect values(Ladder<Finest>.from_table("from -9 by 2 9")) == [-9, -7, 2, 4]
 }
 
 fn refusal(text: Str) -> (Int, TableCause)? {

@@ -2,10 +2,8 @@
 // proportion to what it stores.
 
 import ladder { Ladder }
-import ./helpers { Coin, Whole, difference, endless, written }
+import ./helpers { Coin, Mills, Whole, difference, endless, written }
 import ./model { Small, Step }
-
-type Mills = Decimal(3)
 
 fn merged<D: Decimal>(first: Ladder<D>, second: Ladder<D>, is_swapped: Bool) -> Ladder<D> {
   if is_swapped { second.merge(first) } else { first.merge(second) }

@@ -1,7 +1,6 @@
 // Compares the reader with a slow model of a table's rules, on tables with and without faults.
 // Everything counts in cents.
 
-import ladder { TableError }
 import ./helpers { Price, difference, prices, written }
 import ./model { Step }
 

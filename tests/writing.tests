@@ -1,8 +1,6 @@
 import ladder { Band, Ladder }
-import ./helpers { Price, Whole, difference, endless, prices, written }
+import ./helpers { Finest, Price, Whole, difference, endless, prices, written }
 import ./model { Sketch }
-
-type Ether = Decimal(18)
 
 expect written(Ladder<Price>.from_list([5, 1, 2.2])) == "at 1.00 2.20 5.00\n"
 expect written(endless<Price>(1, 0.05)) == "from 1.00 by 0.05\n"
@@ -16,7 +14,7 @@ test "a merge is written as one cycle of steps" {
 }
 
 test "rungs can be further apart than any step of their type" {
-  common = try endless<Ether>(-9, 3).intersect(endless<Ether>(-9, 4))
+  common = try endless<Finest>(-9, 3).intersect(endless<Finest>(-9, 4))
   expect written(common) == "at -9.000000000000000000 3.000000000000000000\n"
 }
 
