@@ -3,14 +3,7 @@
 # generic code again at the caller's types, which none of the package's own checks do.
 set -eu
 
-package=$PWD
-scratch=$(mktemp -d)
-trap 'rm -rf "$scratch"' EXIT
-
-cd "$scratch"
-stet new user tool empty
-cd user
-stet add "$package" local/ladder
+. test/support/new_project.sh
 
 # Takes a number of places, and what the release should print.
 check() {

@@ -5,9 +5,7 @@ set -eu
 
 if [ $# -eq 0 ]; then set -- 0 7 18; fi
 
-package=$PWD
-scratch=$(mktemp -d)
-trap 'rm -rf "$scratch"' EXIT
+. test/support/new_project.sh
 
 cat > "$scratch/caller" <<'END'
 import local/ladder { Band, Ladder }
@@ -58,7 +56,8 @@ fn use_everything<D: Decimal, F: Decimal>(one: D, two: D, number: F) {
 END
 
 # A call that's added to the package has to be added above.
-for name in $(sed -n 's/^pub fn [A-Za-z]*\.\([a-z_]*\).*/\1/p' ladder.stet core/exact.stet); do
+calls=$(sed -n 's/^pub fn [A-Za-z]*\.\([a-z_]*\).*/\1/p' "$package/ladder.stet" "$package/core/exact.stet")
+for name in $calls; do
   grep -q "\.$name[(<]" "$scratch/caller" || { echo "nothing calls $name"; exit 1; }
 done
 
@@ -69,14 +68,9 @@ done
   echo "}"
 } >> "$scratch/caller"
 
-cd "$scratch"
-stet new user tool empty
-cd user
-stet add "$package" local/ladder
-
 refusals=0
 for mark in "" "must only panic explicitly" "must terminate"; do
-  { echo "$mark"; cat ../caller; } > src/main.stet
+  { echo "$mark"; cat "$scratch/caller"; } > src/main.stet
   if stet release; then out/main > /dev/null; else refusals=$((refusals + 1)); fi
 done
 
