@@ -1,7 +1,7 @@
-// Which rungs a merge or an intersection has.
+// Which rungs a merge or an intersection has. merge_size.tests has what a merge stores.
 
 import ladder { Band, Ladder }
-import ./helpers { Finest, Price, Whole, odds, rung, values }
+import ./helpers { Price, Whole, odds, values }
 import ./model { Sketch, Step }
 
 fn band(from: Price, to: Price?, step: Price) -> Ladder<Price> {
@@ -20,11 +20,8 @@ test "ladders that share no rung have no intersection" {
   expect band(0, 10, 2).intersect(band(12, 20, 2)) is none
 }
 
-test "long bands combine without listing their rungs" {
+test "long bands intersect without listing their rungs" {
   (twos, fives) = (band(0, 1_000_000_000_000, 0.02), band(0, 1_000_000_000_000, 0.05))
-  merged = twos.merge(fives)
-  expect merged.size() == 60_000_000_000_001
-  expect rung(merged, 7_000_000.04).up()?.value == 7_000_000.05
   expect twos.intersect(fives)?.size() == 10_000_000_000_001
 }
 
@@ -32,12 +29,6 @@ test "bands with no end combine too" {
   (twos, fives) = (band(0, none, 0.02), band(-1, none, 0.05))
   expect twos.merge(fives).top().value == 92233720368547758.06
   expect twos.intersect(fives)?.top().value == 92233720368547758
-}
-
-test "a coarse band adds nothing to a fine one that has all its rungs" {
-  wei = Ladder<Finest>.from_bands([Band { from: 0, to: 9, step: 0.000000000000000001 }])
-  gwei = Ladder<Finest>.from_bands([Band { from: 0, to: 9, step: 0.000000001 }])
-  expect wei.merge(gwei).size() == wei.size() and gwei.merge(wei).size() == wei.size()
 }
 
 test "lists combine at the ends of the type's range" {

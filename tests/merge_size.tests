@@ -1,12 +1,28 @@
-// A merge that adds few rungs to an evenly spaced band should store little. A ladder's table is in
-// proportion to what it stores.
+// How much a merge stores, which should be little if it adds few rungs to an evenly spaced band.
+// A ladder's table is in proportion to what it stores.
 
-import ladder { Ladder }
-import ./helpers { Coin, Mills, Whole, difference, endless, written }
+import ladder { Band, Ladder }
+import ../core/grid { Grid }
+import ../core/merging { merge }
+import ./helpers { Coin, Finest, Mills, Price, Whole, difference, endless, rung, written }
 import ./model { Small, Step }
 
 fn merged<D: Decimal>(first: Ladder<D>, second: Ladder<D>, is_swapped: Bool) -> Ladder<D> {
   if is_swapped { second.merge(first) } else { first.merge(second) }
+}
+
+test "long bands merge without listing their rungs" {
+  twos = Ladder<Price>.from_bands([Band { from: 0, to: 1_000_000_000_000, step: 0.02 }])
+  fives = Ladder<Price>.from_bands([Band { from: 0, to: 1_000_000_000_000, step: 0.05 }])
+  both = twos.merge(fives)
+  expect both.size() == 60_000_000_000_001
+  expect rung(both, 7_000_000.04).up()?.value == 7_000_000.05
+}
+
+test "a coarse band adds nothing to a fine one that has all its rungs" {
+  wei = Ladder<Finest>.from_bands([Band { from: 0, to: 9, step: 0.000000000000000001 }])
+  gwei = Ladder<Finest>.from_bands([Band { from: 0, to: 9, step: 0.000000001 }])
+  expect wei.merge(gwei).size() == wei.size() and gwei.merge(wei).size() == wei.size()
 }
 
 test "ever finer bands don't get listed because of one rung that they lack" {
@@ -110,4 +126,61 @@ test "a band stays whole if the other ladder's last row is its last rung" {
 test "a lap that has only just begun isn't counted as adding rungs" {
   other = Ladder<Whole>.from_table("from 4 to 464 by 1 1 90 92 92 92 92")
   expect_small(endless<Whole>(0, 4), other)
+}
+
+// The rest look inside a grid, and count the rungs that its runs list.
+
+fn band_grid(last: Int, step: Int) -> Grid {
+  var rungs = Grid.empty()
+  rungs.push_band(0, last + 1, step)
+  rungs
+}
+
+fn stored(rungs: Grid) -> Int { rungs.runs.sum(kept => kept.cycle.size) }
+
+const far = 1_000_000_000_000
+
+expect stored(merge(band_grid(far, 2), band_grid(far, 5))) == 6
+
+test "a few distant rungs don't make a merge list a fine band" {
+  (fine, few) = (band_grid(far, 2), Grid.of([1, 1000, far - 1]))
+  both = if each(true, false) { merge(fine, few) } else { merge(few, fine) }
+  expect stored(both) <= 7 and both.size() == fine.size() + 2
+  expect both.between(0, 5) == [0, 1, 2, 4]
+  expect both.between(997, 1003) == [998, 1000, 1002]
+  expect both.between(far - 4, far + 9) == [far - 4, far - 2, far - 1, far]
+}
+
+test "nor does a very coarse band" {
+  both = merge(band_grid(far, 2), band_grid(far, far / 10 + 1))
+  expect stored(both) <= 20 and both.size() == band_grid(far, 2).size() + 5
+}
+
+type Multiple = Int where 1 <= it <= 100_000
+
+// A band that has every so many rungs of one of two finer bands, starting at any of them.
+data Coarser { is_of_first: Bool, skipped: Multiple, multiple: Multiple }
+
+test "rungs that a grid already has never lengthen its cycle" (
+  first: Step,
+  second: Step,
+  additions: List<Coarser>,
+) {
+  fine = merge(band_grid(far, first), band_grid(far, second))
+  var both = copy fine
+  for at, addition in additions {
+    step = if addition.is_of_first { first } else { second }
+    var coarse = Grid.empty()
+    coarse.push_band(step * addition.skipped, far + 1, step * addition.multiple)
+    both = if at % 2 == 0 { merge(both, coarse) } else { merge(coarse, both) }
+
+    expect both.size() == fine.size()
+    expect both.runs.all(kept => kept.cycle.size <= stored(fine))
+  }
+}
+
+test "a long list that's nearly all on a band only splits it where it adds a rung" {
+  listed = Grid.of(List.filled_by(20_000, at => at * 1000) + [far - 1])
+  both = merge(band_grid(far, 2), listed)
+  expect stored(both) == 3 and both.size() == band_grid(far, 2).size() + 1
 }
