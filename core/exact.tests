@@ -27,7 +27,10 @@ test "each way of rounding breaks a tie as it says" {
 
 type Zeros = Int where 0 <= it <= 18
 
-test "it rounds as a Decimal does, however many zeros it ends with" (value: Mills, zeros: Zeros) {
+test "an Exact rounds as a Decimal does, however many zeros it ends with" (
+  value: Mills,
+  zeros: Zeros,
+) {
   number = of(i128(value.units) * Int(10).pow(zeros), Mills.places + zeros)
   for rounding in Round.all {
     expect number.round<Whole>(rounding) == Whole.from_decimal(value, rounding)
@@ -36,7 +39,10 @@ test "it rounds as a Decimal does, however many zeros it ends with" (value: Mill
   }
 }
 
-test "its text has every digit, with the point in the right place" (units: i128, places: Places) {
+test "an Exact's text has every digit, with the point in the right place" (
+  units: i128,
+  places: Places,
+) {
   number = of(units, places)
   text = "{number}"
   (whole, fraction) = text.trim_prefix("-").cut('.')

@@ -25,7 +25,7 @@ test "long bands intersect without listing their rungs" {
   expect twos.intersect(fives)?.size() == 10_000_000_000_001
 }
 
-test "bands with no end combine too" {
+test "bands with no end can be merged and intersected" {
   (twos, fives) = (band(0, none, 0.02), band(-1, none, 0.05))
   expect twos.merge(fives).top().value == 92233720368547758.06
   expect twos.intersect(fives)?.top().value == 92233720368547758

@@ -49,7 +49,7 @@ test "one rung that's added anywhere is found" (from: Small, steps: (Step, Step)
   expect found == if merged.has(added) { none } else { added }
 }
 
-test "the holed band can come from a table" {
+test "a rung that's missing far up an endless band's table is found at once" {
   holed = Ladder<Coin>.from_table(
     "from 0 to 90000000000 by 0.00000001\nfrom 90000000000.00000002 by 0.00000001"
   )

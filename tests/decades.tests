@@ -45,7 +45,7 @@ test "the first faulty number of a pattern is the one that's reported" {
 
 type Small = Int where 1 <= it <= 999
 
-test "it matches trying every power of ten" (number: Small, from: Small, to: Small) {
+test "a pattern's rungs match trying every power of ten" (number: Small, from: Small, to: Small) {
   thousandths = List
     .filled_by(7, power => number * Int(10).pow(power))
     .filter(repeat => from * 1000 <= repeat <= to * 1000)

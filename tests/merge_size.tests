@@ -41,7 +41,7 @@ test "ever finer bands don't get listed because of one rung that they lack" {
   expect difference(from_coarse, from_fine) is none
 }
 
-test "nor does a band that shares all but one of a long list's rungs" {
+test "a merge doesn't list a band that has all but one of a long list's rungs" {
   quarters = List.filled_by(4001, at => Mills.units(at * 250))
   listed = Ladder<Mills>.from_list(quarters + [0.005])
   text = written(merged(endless<Mills>(0, 0.01), listed, each(false, true)))
@@ -109,7 +109,7 @@ test "a merge's size goes by the rungs that it adds to a band, and not those tha
   expect_small(band, Ladder<Whole>.from_table(sharer.form.table_of(sharer.rungs(from, step))))
 }
 
-test "so it does if they come round again in a long cycle" (
+test "a merge's size goes by the rungs that it adds, even if they come round in a long cycle" (
   stride: Stride,
   count: Many,
   laps: Step,
@@ -151,7 +151,7 @@ test "a few distant rungs don't make a merge list a fine band" {
   expect both.between(far - 4, far + 9) == [far - 4, far - 2, far - 1, far]
 }
 
-test "nor does a very coarse band" {
+test "a very coarse band doesn't make a merge list a fine one" {
   both = merge(band_grid(far, 2), band_grid(far, far / 10 + 1))
   expect stored(both) <= 20 and both.size() == band_grid(far, 2).size() + 5
 }

@@ -55,7 +55,7 @@ test "a number has one spelling, wherever it is" {
   expect refusal(row.replace("N", word)) == (1, :not_a_number)
 }
 
-test "anything else isn't a row" {
+test "a line that isn't a band, a pattern or a list is refused" {
   text = each(
     "from 1 by",
     "from 1 decades",

@@ -24,7 +24,7 @@ test "a number past an end snaps back to it, but can't snap further out" {
   expect snapped(1, :floor) fails :no_rung_below
 }
 
-test "a sum or a difference past an end can't snap further out either" {
+test "a sum or a difference past an end snaps back to it, but can't snap further out" {
   (bottom, top) = (odds().bottom(), odds().top())
   expect top.plus(0.01, :floor).rung.value == 1000 and top.minus(-0.01, :floor).rung.value == 1000
   expect top.plus(0.01, :ceiling) fails :no_rung_above

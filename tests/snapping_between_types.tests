@@ -64,7 +64,9 @@ type Places15 = Decimal(15)
 type Places16 = Decimal(16)
 type Places17 = Decimal(17)
 
-test "so does one with any other number of places" (sample: Sample) {
+test "a number or product matches a search of every rung in the types that aren't proved" (
+  sample: Sample,
+) {
   compare_on_both_sides<Tenths>(sample)
   compare_on_both_sides<Mills>(sample)
   compare_on_both_sides<Places5>(sample)

@@ -64,7 +64,10 @@ test "merges and intersections read back" (first: Sketch, changes: List<(Bool, S
 // A band with such a step has few rungs, so any merge of them is small.
 type Leap = Int where it >= 1 << 58
 
-test "so do those that span the whole type" (first: (Whole, Leap), others: List<(Whole, Leap)>) {
+test "merges and intersections that span the whole type read back" (
+  first: (Whole, Leap),
+  others: List<(Whole, Leap)>,
+) {
   var steps = endless(first.0, Whole(first.1))
   for (from, step) in others {
     band = endless(from, Whole(step))

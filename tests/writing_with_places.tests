@@ -87,7 +87,10 @@ fn check_every_count<D: Decimal>(steps: Ladder<D>) {
   }
 }
 
-test "any count only adds or trims zeros, or else is refused" (first: Sketch, second: Sketch) {
+test "any count of places only adds or trims zeros, or else is refused" (
+  first: Sketch,
+  second: Sketch,
+) {
   check_every_count(first.ladder())
   check_every_count(first.ladder().merge(second.ladder()))
   if first.ladder().intersect(second.ladder()) is some(common) { check_every_count(common) }
@@ -105,7 +108,7 @@ fn check_list_and_band<D: Decimal>(from: Rounded, step: Rounded, others: [Rounde
   if step.value<D>().units > 0 { check_every_count(endless(from.value<D>(), step.value<D>())) }
 }
 
-test "so it is for numbers of any size, in other types" (
+test "a count of places only adds or trims zeros, or is refused, in any type and at any size" (
   from: Rounded,
   step: Rounded,
   others: List<Rounded>,
@@ -127,7 +130,7 @@ test "a merge that ends near the top of its type needs no more places than its r
   expect merged.to_table_with_places(0) fails :too_few(1)
 }
 
-test "nor does a band that's merged with itself" {
+test "a band that's merged with itself needs no more places than its rungs" {
   fives = endless<Finest>(5, 5)
   merged = fives.merge(fives)
   expect values(read_back(merged, merged.to_table_with_places(0))) == [5]
@@ -140,13 +143,13 @@ test "a band that outgrows its type goes on in a larger one, but its merge with 
   expect prices(band).has(10) and not prices(merged).has(10)
 }
 
-test "nor does a merge whose cycle is too long for the type" {
+test "a merge whose cycle is too long for the type needs no more places than its rungs" {
   merged = endless<Finest>(1, 0.07).merge(endless<Finest>(1, 1.25))
   again = read_back(merged, merged.to_table_with_places(2))
   expect again.size() == 124 and again.bottom().value == 1 and again.top().value == 9.19
 }
 
-test "nor does such an intersection" {
+test "an intersection whose cycle is too long for the type needs no more places than its rungs" {
   common = try endless<Coin>(1, 100_000).intersect(endless<Coin>(1, 10_000.03))
   expect values(read_back(common, common.to_table_with_places(2))) == [1]
 }
