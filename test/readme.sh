@@ -5,6 +5,14 @@ set -eu
 
 . test/support/new_project.sh
 
-awk '/^```/ { is_example = ($0 == "```stet"); next } is_example' "$package/README.md" > src/main.tests
-grep -q '^test ' src/main.tests
+# Prints README.md's code blocks in one language.
+blocks() {
+  awk -v opening='```'"$1" '/^```/ { is_wanted = ($0 == opening); next } is_wanted' "$package/README.md"
+}
+
+blocks stet > src/main.stet
+grep -q '^test ' src/main.stet
 stet test
+
+stet run src/main.stet > "$scratch/printed"
+blocks text | diff - "$scratch/printed"
