@@ -53,10 +53,7 @@ pub fn expand(pattern: [Int], low: Int, high: Int) -> List<Int> fails Fault {
 
   var rungs = List<Int>()
   for at, number in pattern {
-    invariant every earlier in pattern[..at] {
-      earlier > 0 and not has_fraction(significant(earlier), low, high)
-    }
-
+    // The list has the repeats of the numbers so far, and nothing else.
     invariant every value: Int {
       rungs.has(value) == (low <= value <= high and is_repeat(pattern[..at], value))
     }

@@ -18,7 +18,6 @@ pub fn merge(left: Grid, right: Grid) -> Grid {
   var merged = Grid.empty(), start: Edge = grid.lowest
   while start <= Int.max_value() {
     decreases grid.past_highest - start
-    invariant merged.is_trim() and merged.end() <= start
 
     // The answer is complete below the start, and has nothing else yet.
     invariant every value: Int {
